@@ -1,0 +1,86 @@
+// Predicting a clear gap from the ropes' recent turns.
+import ./memory { Memory }
+import ./moves { Entry }
+import ./outline { Outline, Side, sight }
+
+// She only runs in while the turns are within this many percent of each other.
+pub const entry_slack = 14
+
+// She wants this many millimeters to spare, even if a rope is `timing_error` ticks early or late.
+const margin = 40
+const timing_error = 2
+
+// If the rope repeats its last `period` ticks, it stays well clear of her from her first step until
+// she has landed in the middle.
+spec fn misses_her(rope: Memory, period: Int, entry: Entry) -> Bool {
+  every tick in 0..=entry.landing() {
+    every error in -2..=2 {
+      rope.replay(period, tick + error) is some(place) and place.is_clear_of(entry.body(tick), 40)
+    }
+  }
+}
+
+// The rope is steady, and would miss her whichever of its last two turns it repeated.
+pub spec fn leaves_a_gap(rope: Memory, entry: Entry) -> Bool {
+  rope.is_steady(14)
+    and misses_her(rope, rope.turns[2], entry)
+    and misses_her(rope, rope.turns[2] + rope.turns[1], entry)
+}
+
+// A gap is no use unless she can jump what follows it, so her leap has to clear one of the ropes.
+pub fn leaps_over(rope: Memory, entry: Entry) -> Bool {
+  period = rope.turns.last() else return false
+  for tick in entry.takeoff()..entry.landing() {
+    place = rope.replay(period, tick) else return false
+    if sight(place, entry.body(tick)) == :beneath { return true }
+  }
+
+  false
+}
+
+pub spec fn is_clear_gap(first: Memory, second: Memory, entry: Entry) -> Bool {
+  leaves_a_gap(first, entry)
+    and leaves_a_gap(second, entry)
+    and entry.turn == first.turns[2]
+    and (leaps_over(first, entry) or leaps_over(second, entry))
+}
+
+// The way in from this side, if she predicts that starting now is safe.
+pub fn find_gap(first: Memory, second: Memory, side: Side) -> Entry? {
+  claim if result is some(entry) { entry.side == side and is_clear_gap(first, second, entry) }
+
+  // She doesn't pass up a gap, either.
+  claim every entry: Entry {
+    if entry.side == side and is_clear_gap(first, second, entry) { result == some(entry) }
+  }
+
+  entry = Entry { side, turn: try first.steady_turn(entry_slack) }
+  if not (has_gap(first, entry) and has_gap(second, entry)) { return none }
+  if leaps_over(first, entry) or leaps_over(second, entry) { entry } else { none }
+}
+
+fn has_gap(rope: Memory, entry: Entry) -> Bool {
+  claim result == leaves_a_gap(rope, entry)
+
+  latest = rope.steady_turn(entry_slack) else return false
+  stays_clear(rope, latest, entry) and stays_clear(rope, latest + rope.turns[1], entry)
+}
+
+fn stays_clear(rope: Memory, period: Int, entry: Entry) -> Bool {
+  claim result == misses_her(rope, period, entry)
+
+  for tick in 0..=entry.landing() {
+    if not has_room(rope, period, tick, entry.body(tick)) { return false }
+  }
+
+  true
+}
+
+fn has_room(rope: Memory, period: Int, tick: Int, body: Outline) -> Bool {
+  for error in -timing_error..=timing_error {
+    place = rope.replay(period, tick + error) else return false
+    if not place.is_clear_of(body, margin) { return false }
+  }
+
+  true
+}
