@@ -7,7 +7,7 @@ pub const height = 1200
 pub const hop_height = 270
 
 // How far from the middle of the yard she waits.
-pub const waiting_distance = 1750
+pub const waiting_distance = 1850
 
 // She tucks up her knees, so her head rises half as far as her feet do.
 pub fn body_at(across: Int, lift: Size) -> Outline {

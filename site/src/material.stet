@@ -1,0 +1,53 @@
+// What the ropes are made of.
+
+pub data Material {
+  // Its weight beside a heavy rope's, and its length and the depth of a full arch in meters.
+  weight: F64,
+  length: F64,
+  belly: F64,
+
+  // The share of its speed that the air takes in each meter, and that's left after a bounce.
+  drag: F64,
+  bounce: F64,
+
+  // How quickly it takes up a change of pace, per second.
+  response: F64,
+
+  // The turns a second at which it breaks into more loops.
+  two_loops: F64,
+  three_loops: F64,
+}
+
+pub const heavy_rope = Material {
+  weight: 1.0,
+  length: 4.58,
+  belly: 1.16,
+  drag: 0.04,
+  bounce: 0.1,
+  response: 3.0,
+  two_loops: 1.7,
+  three_loops: 2.6,
+}
+
+pub const light_cord = Material {
+  weight: 0.45,
+  length: 4.5,
+  belly: 1.14,
+  drag: 0.3,
+  bounce: 0.45,
+  response: 5.0,
+  two_loops: 2.1,
+  three_loops: 3.1,
+}
+
+pub type Loops = Int where 1 <= it <= 3
+
+// A rope has to slow this much below the tempo at which it broke before its loops join up again.
+const rejoining_margin = 0.2
+
+// How many loops the turners' swing calls for at this tempo, if it has been calling for `current`.
+pub fn Material.loops_at(self, tempo: F64, current: Loops) -> Loops {
+  if tempo > @three_loops - (if current == 3 { rejoining_margin } else { 0.0 }) { return 3 }
+  if tempo > @two_loops - (if current >= 2 { rejoining_margin } else { 0.0 }) { return 2 }
+  1
+}

@@ -1,0 +1,75 @@
+// Everything that moves in the yard: the player's hands, both ropes and the jumper.
+import ./hand { Hand }
+import ./material { Loops, Material }
+import ./memory { ticks_per_second }
+import ./moves
+import ./rope { Rope, Slap, Swing }
+import ./skipping { Skipping }
+import ./vector { Vec2 }
+
+pub const tick_seconds = 1.0 / F64(ticks_per_second)
+
+// The ropes need shorter steps than the rules do, or they'd stretch.
+const steps_per_tick = 4
+const step_seconds = tick_seconds / F64(steps_per_tick)
+
+// Half the distance between a turner's two hands.
+const lane = 0.16
+
+// A rope's belly trails the hand that turns it by this many radians.
+const trail = 0.35
+
+// Anything softer than this, in meters a second, is a rope lying down and not a slap.
+const softest_slap = 1.0
+
+pub type Yard {
+  pub readonly hand: Hand = Hand(),
+  pub readonly first: Rope,
+  pub readonly second: Rope,
+  pub readonly skipping: Skipping = Skipping(),
+  loops: Loops = 1,
+}
+
+pub fn Yard.new(material: Material) -> Yard {
+  Yard { first: Rope(material, -lane), second: Rope(material, lane) }
+}
+
+pub fn Yard.material(self) -> Material { @first.material }
+
+// Moves everything on by one tick, with the player's hand making for `aim`.
+pub fn Yard.tick(edit self, aim: Vec2) -> List<Slap> {
+  @loops = @material().loops_at(@hand.tempo(), @loops)
+  var slaps = List<Slap>()
+  for _ in 0..steps_per_tick { slaps.extend(@step_ropes(aim)) }
+
+  half_depth = F64(moves.half_width) / 1000.0
+  @skipping.tick(@first.outline(half_depth), @second.outline(half_depth))
+  slaps
+}
+
+// The second hand mirrors the first, going down as it goes up. So the ropes turn opposite ways, and
+// one is overhead when the other is on the ground.
+fn Yard.step_ropes(edit self, aim: Vec2) -> List<Slap> {
+  @hand.follow(aim, step_seconds)
+  swing = @swing()
+  @first.fly(@hand.offset, swing, step_seconds)
+  @second.fly(
+    Vec2 { ..@hand.offset, y: -@hand.offset.y },
+    Swing { ..swing, angle: -swing.angle, spin: -swing.spin },
+    step_seconds,
+  )
+
+  [@first.settle(step_seconds), @second.settle(step_seconds)]
+    .filter_map(slap => slap)
+    .filter(slap => slap.speed > softest_slap)
+}
+
+fn Yard.swing(self) -> Swing {
+  spin = @hand.spin()
+  Swing {
+    angle: @hand.offset.angle() - trail * spin.sign(),
+    spin,
+    loops: @loops,
+    effort: @hand.effort(),
+  }
+}
