@@ -12,7 +12,7 @@ const walk_ticks = 110
 // Once she's in, she puts up with turns that differ by this many percent, and with a rope that's
 // this many millimeters from where she expected it.
 const jumping_slack = 26
-const worst_surprise = 900.0
+const worst_surprise = 980.0
 
 // How far her feet drop in a tick when she has been tripped in the air.
 const fall_per_tick = 14

@@ -51,7 +51,7 @@ pub type Rope {
   pub readonly material: Material,
 
   // How far from the middle of the yard its two hands rest.
-  lane: F64,
+  pub readonly lane: F64,
   pub beads: List<Bead>,
 }
 

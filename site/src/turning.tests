@@ -23,4 +23,9 @@ pub fn Player.rest(edit self, seconds: F64) {
   for _ in 0..ticks_in(seconds) { @slaps += @yard.tick(Vec2 {}).size }
 }
 
+// A figure of eight, which whips the ropes about without turning them.
+pub fn scribble(seconds: F64) -> Vec2 {
+  Vec2 { x: (9.0 * seconds).sin(), y: (18.0 * seconds).sin() }
+}
+
 pub fn Player.count(self) -> Int { @yard.skipping.tally.count }

@@ -1,9 +1,11 @@
 // Everything that moves in the yard: the player's hands, both ropes and the jumper.
+import ./contact { keep_out_of_jumper, keep_ropes_apart }
 import ./hand { Hand }
 import ./material { Loops, Material }
 import ./memory { ticks_per_second }
 import ./moves
 import ./rope { Rope, Slap, Swing }
+import ./shape { Shape, Shapes }
 import ./skipping { Skipping }
 import ./vector { Vec2 }
 
@@ -22,12 +24,17 @@ const trail = 0.35
 // Anything softer than this, in meters a second, is a rope lying down and not a slap.
 const softest_slap = 1.0
 
+// After this many seconds the turners shake a tangle out, and the ropes slip free of each other.
+const longest_tangle = 3.0
+
 pub type Yard {
   pub readonly hand: Hand = Hand(),
   pub readonly first: Rope,
   pub readonly second: Rope,
   pub readonly skipping: Skipping = Skipping(),
   loops: Loops = 1,
+  shapes: Shapes = Shapes(),
+  seconds_tangled: F64 = 0.0,
 }
 
 pub fn Yard.new(material: Material) -> Yard {
@@ -35,12 +42,16 @@ pub fn Yard.new(material: Material) -> Yard {
 }
 
 pub fn Yard.material(self) -> Material { @first.material }
+pub fn Yard.shape(self) -> Shape { @shapes.current() }
 
 // Moves everything on by one tick, with the player's hand making for `aim`.
 pub fn Yard.tick(edit self, aim: Vec2) -> List<Slap> {
   @loops = @material().loops_at(@hand.tempo(), @loops)
   var slaps = List<Slap>()
   for _ in 0..steps_per_tick { slaps.extend(@step_ropes(aim)) }
+
+  @shapes.measure(@first, @second, tick_seconds)
+  @seconds_tangled = if @shape() == :tangle { @seconds_tangled + tick_seconds } else { 0.0 }
 
   half_depth = F64(moves.half_width) / 1000.0
   @skipping.tick(@first.outline(half_depth), @second.outline(half_depth))
@@ -59,17 +70,26 @@ fn Yard.step_ropes(edit self, aim: Vec2) -> List<Slap> {
     step_seconds,
   )
 
+  @collide()
   [@first.settle(step_seconds), @second.settle(step_seconds)]
     .filter_map(slap => slap)
     .filter(slap => slap.speed > softest_slap)
 }
 
+fn Yard.collide(edit self) {
+  if @seconds_tangled < longest_tangle { keep_ropes_apart(edit @first, edit @second) }
+
+  // As she walks off she steps over the ropes, and doesn't drag them with her.
+  if @skipping.jumper.doing is :walking_off(_) { return }
+  body = @skipping.jumper.body()
+  keep_out_of_jumper(edit @first, body)
+  keep_out_of_jumper(edit @second, body)
+}
+
 fn Yard.swing(self) -> Swing {
+  // The turners let the ropes drop while the jumper is caught in them.
+  if @skipping.jumper.doing is :tripped | :walking_off(_) { return Swing {} }
   spin = @hand.spin()
-  Swing {
-    angle: @hand.offset.angle() - trail * spin.sign(),
-    spin,
-    loops: @loops,
-    effort: @hand.effort(),
-  }
+  angle = @hand.offset.angle() - trail * spin.sign()
+  Swing { angle, spin, loops: @loops, effort: @hand.effort() }
 }
