@@ -1,7 +1,7 @@
 // One rope, as a chain of beads. The first bead is the player's hand and the last is the partner's.
 import math { pi }
 import ./material { Loops, Material }
-import ./outline { Outline }
+import ../rules/outline { Outline }
 import ./vector { Vec2, Vec3 }
 
 pub const links = 28

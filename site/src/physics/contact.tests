@@ -1,5 +1,5 @@
 import ./material { heavy_rope, light_cord }
-import ./moves { body_at, half_width }
+import ../rules/moves { body_at, half_width }
 import ./rope { thickness }
 import ./turning { Player }
 import ./vector { Vec2 }

@@ -1,5 +1,5 @@
 // Ropes bumping into each other, and into the jumper.
-import ./outline { Outline }
+import ../rules/outline { Outline }
 import ./rope { Rope, links }
 import ./vector { Vec3 }
 

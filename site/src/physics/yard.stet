@@ -2,11 +2,11 @@
 import ./contact { keep_out_of_jumper, keep_ropes_apart }
 import ./hand { Hand }
 import ./material { Loops, Material }
-import ./memory { ticks_per_second }
-import ./moves
+import ../rules/memory { ticks_per_second }
+import ../rules/moves
 import ./rope { Rope, Slap, Swing }
 import ./shape { Shape, Shapes }
-import ./skipping { Skipping }
+import ../rules/skipping { Skipping }
 import ./vector { Vec2 }
 
 pub const tick_seconds = 1.0 / F64(ticks_per_second)
