@@ -9,7 +9,7 @@ pub const thickness = 0.024
 
 // The distance between the turners' hands, how high they hold them, and how far an arm circles.
 pub const span = 4.0
-pub const hand_height = 0.95
+pub const hand_height = 0.98
 pub const reach = 0.27
 
 const gravity = Vec3 { y: -9.8 }
