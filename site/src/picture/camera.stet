@@ -70,5 +70,5 @@ pub fn Camera.project(self, place: Vec3) -> Vec2 {
 
 // The sun is low and behind the yard, so shadows fall toward the viewer.
 pub fn Camera.project_shadow(self, place: Vec3) -> Vec2 {
-  @project(Vec3 { ..place - (@ahead * 0.5 + @right * 0.28) * place.y, y: 0.0 })
+  @project(Vec3 { ..place - (@ahead * 0.55 + @right * 0.42) * place.y, y: 0.0 })
 }

@@ -29,17 +29,34 @@ pub fn Pen.faded(self, opacity: F64, draw: fn()) {
   @context.global_alpha = before
 }
 
-pub fn Pen.trace(self, points: [Vec2]) {
+// Draws only what falls inside a circle.
+pub fn Pen.inside_disc(self, center: Vec2, radius: F64, draw: fn()) {
+  @context.save()
+  @context.begin_path()
+  @context.arc(center.x, center.y, radius, 0, tau)
+  @context.clip()
+  draw()
+  @context.restore()
+}
+
+fn Pen.trace(self, points: [Vec2]) {
   @context.begin_path()
   for point in points { @context.line_to(point.x, point.y) }
 }
 
-pub fn Pen.stroke(self, width: F64, color: Str) {
+fn Pen.stroke(self, width: F64, color: Str) {
   @context.line_width = width
   @context.stroke_style = color
   @context.stroke()
 }
 
+// Draws round the last shape.
+pub fn Pen.outline(self, width: F64, color: Str) {
+  @context.close_path()
+  @stroke(width, color)
+}
+
+// Fills in the last shape.
 pub fn Pen.fill(self, color: Str) {
   @context.fill_style = color
   @context.fill()
@@ -47,6 +64,17 @@ pub fn Pen.fill(self, color: Str) {
 
 pub fn Pen.line(self, points: [Vec2], width: F64, color: Str) {
   @trace(points)
+  @stroke(width, color)
+}
+
+pub fn Pen.lines(self, lines: [List<Vec2>], width: F64, color: Str) {
+  @context.begin_path()
+  for line in lines {
+    for i, point in line {
+      if i == 0 { @context.move_to(point.x, point.y) } else { @context.line_to(point.x, point.y) }
+    }
+  }
+
   @stroke(width, color)
 }
 
