@@ -31,3 +31,14 @@ h1 {
   position: absolute;
   margin: 1rem 1.5rem;
 }
+
+.yard {
+  touch-action: none;
+  cursor: grab;
+}
+
+.overlay {
+  position: absolute;
+  inset: 0;
+  pointer-events: none;
+}

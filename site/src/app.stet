@@ -1,39 +1,28 @@
-import browser
-import ./game { Game }
-import ./physics/material { heavy_rope }
-import ./picture/backdrop { paint_backdrop }
-import ./picture/camera { Camera }
-import ./picture/pen { Pen }
-import ./picture/scene { draw_scene }
+// The page: the yard with its count, and a bar of controls below.
+import icons { Icon }
+import ./play
+import ./stage { Stage }
 
-var game = Game(heavy_rope)
-
-fn camera_for(canvas: HTMLCanvasElement) -> Camera {
-  Camera(F64(max(canvas.client_width, 100)), F64(max(canvas.client_height, 100)))
-}
-
-fn keep_backdrop_painted(canvas: HTMLCanvasElement) {
-  ResizeObserver(_ => {
-    if Pen.for_canvas(canvas) is some(pen) { paint_backdrop(pen, camera_for(canvas)) }
-  }).observe(canvas)
-}
-
-fn animate(canvas: HTMLCanvasElement) {
-  var last_frame = await Window.next_frame()
-  loop {
-    now = await Window.next_frame()
-    @game.advance((now - last_frame) / 1000.0)
-    last_frame = now
-    if Pen.for_canvas(canvas) is some(pen) { draw_scene(pen, camera_for(canvas), @game) }
-  }
+fn press_key(event: KeyEvent) {
+  if event.key is not "ArrowLeft" | "ArrowRight" or event.alt or event.ctrl or event.meta { return }
+  event.prevent_default()
+  if not event.repeat { play.tap() }
 }
 
 view Page() {
-  <main class="dark">
-    <div class="stage">
-      <canvas aria-hidden="true" on.mount={keep_backdrop_painted(element)}></canvas>
-      <canvas role="img" aria-label="The yard" on.mount={await animate(element)}></canvas>
+  <main class="dark" on.keydown={press_key(event)}>
+    <Stage>
       <h1>"Turning the Long Ropes"</h1>
+      <p class="count">{play.count}</p>
+    </Stage>
+    <div class="bar">
+      <button class="primary" on.click={play.set_demo(not play.is_demo)}>
+        if play.is_demo {
+          <Icon name={icons.hand}/>"Take the ropes"
+        } else {
+          <Icon name={icons.eye}/>"Show me"
+        }
+      </button>
     </div>
   </main>
 }

@@ -1,19 +1,59 @@
-import test_tabs { css, open_tab, role, wait }
-import ./physics/rope { hand_height }
-import ./physics/vector { Vec3 }
+import test_tabs { css, open_blank_tab, wait }
+import ./playing { circle, count_on, open_page, tap_keys, yard }
 
 with test_tabs
 
-const yard_canvas = role(:img, "The yard")
+test "the page opens on a demonstration, where each turn is two jumps" {
+  tab = open_page()
+  expect tab.is_visible("Take the ropes") and count_on(tab) == 0
+  wait(7s)
+  before = count_on(tab)
+  expect before > 0
 
-test "the page has its name, and draws a rope that starts from the player's hand" {
-  tab = open_tab("/")
-  expect tab.texts(css("h1")) == ["Turning the Long Ropes"]
-  wait(17ms)
-  wait(17ms)
-  box = tab.bounding_box(yard_canvas)
-  hand = Camera(box.width, box.height).project(Vec3 { x: -2.0, y: hand_height, z: -0.16 })
-  expect any dx in -20..20 {
-    tab.color_at(yard_canvas, hand.x + F64(dx), hand.y + 4.0).r > 200
-  }
+  // At 1.1 turns a second, that's five and a half turns.
+  wait(5s)
+  expect count_on(tab) == before + 11
+}
+
+test "nothing moves by itself for someone who has asked for less motion" {
+  tab = open_blank_tab()
+  tab.set_reduced_motion(true)
+  tab.visit("/")
+  expect tab.is_visible("Show me")
+}
+
+test "circling the mouse takes over from the demonstration, and brings the jumper in" {
+  set_time_limit(180s)
+  tab = open_page()
+  wait(7s)
+  tab.point_at(yard, 100.0, 300.0)
+  tab.point_at(yard, 770.0, 300.0)
+  wait(2s)
+  expect tab.is_visible("Take the ropes") and count_on(tab) > 0
+
+  circle(tab, 1.0, 3)
+  expect tab.is_visible("Show me") and count_on(tab) == 0
+  circle(tab, 1.0, 6)
+  before = count_on(tab)
+  circle(tab, 1.0, 2)
+  expect before > 0 and count_on(tab) == before + 4
+}
+
+test "each tap of an arrow key is a jump, once she's in" {
+  tab = open_page()
+  tap_keys(tab, 450ms, 16)
+  before = count_on(tab)
+  tap_keys(tab, 450ms, 7)
+  expect tab.is_visible("Show me") and before > 0 and count_on(tab) == before + 7
+}
+
+test "a hidden tab picks up where it left off" {
+  tab = open_page()
+  wait(7s)
+  before = count_on(tab)
+  tab.hide()
+  wait(1m)
+  tab.show()
+  wait(1s)
+  expect before + 2 <= count_on(tab) <= before + 3
 }

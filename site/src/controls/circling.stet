@@ -1,0 +1,49 @@
+// Turning by pointer. The player can circle anywhere, and drift as they go, since the middle of
+// their circles is taken to be wherever the pointer has been lately.
+import math { tau }
+import ../physics/vector { Vec2 }
+
+// A circle of this many pixels' radius is a full swing of the arm.
+const full_radius = 36.0
+
+// How quickly the middle follows the pointer, and how quickly past turns are forgotten, per second.
+const drift = 2.0
+const forgetting = 0.45
+
+pub type Circling {
+  // These are in pixels on the screen.
+  pub readonly pointer: Vec2 = Vec2 {},
+  pub readonly middle: Vec2 = Vec2 {},
+  is_lifted: Bool = true,
+  recent_radians: F64 = 0.0,
+}
+
+pub fn Circling.new() -> Circling { Circling {} }
+
+pub fn Circling.move_to(edit self, point: Vec2) {
+  // A pointer that comes back somewhere else mustn't yank the hand there.
+  if @is_lifted { @middle += point - @pointer }
+  (before, after) = (@pointer - @middle, point - @middle)
+  if not @is_lifted and min(before.length(), after.length()) > full_radius / 4.0 {
+    @recent_radians += before.angle_to(after)
+  }
+
+  @pointer = point
+  @is_lifted = false
+}
+
+// The finger has come off the screen, or the mouse has left the yard.
+pub fn Circling.lift(edit self) { @is_lifted = true }
+
+// Whether the pointer has been going round, and not just passing by.
+pub fn Circling.has_gone_round(self) -> Bool { @recent_radians.abs() > tau }
+
+pub fn Circling.forget_turns(edit self) { @recent_radians = 0.0 }
+
+pub fn Circling.tick(edit self, seconds: F64) {
+  @middle += (@pointer - @middle) * (drift * seconds)
+  @recent_radians *= 1.0 - forgetting * seconds
+}
+
+// Down the screen is down in the yard, and right is toward the viewer, so both axes are flipped.
+pub fn Circling.aim(self) -> Vec2 { (@middle - @pointer) / full_radius }

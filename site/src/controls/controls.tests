@@ -1,0 +1,78 @@
+import ../physics/hand { Hand }
+
+const tick = 0.01
+
+data Bench { controls: Controls = Controls(), hand: Hand = Hand() }
+
+fn Bench.pass(edit self, ticks: Int, demo: F64? = none) {
+  for _ in 0..ticks { @hand.follow(@controls.next_aim(demo, tick), tick) }
+}
+
+// Circles for four seconds, while the middle of the circles moves by `drift` pixels a second.
+fn circled(tempo: F64, radius: F64, drift: F64 = 0.0) -> Bench {
+  var bench = Bench {}
+  for i in 0..400 {
+    time = F64(i) * tick
+    middle = Vec2 { x: 300.0 + drift * time, y: 200.0 }
+    bench.controls.circling.move_to(middle + Vec2.at_angle(tau * tempo * time) * radius)
+    bench.pass(1)
+  }
+
+  bench
+}
+
+test "circles of any comfortable size give their tempo, even if they drift" {
+  tempo = each(0.8, -1.2, 3.0)
+  bench = circled(tempo, each(50.0, 250.0), drift: each(0.0, 15.0))
+  expect bench.hand.tempo().is_near(tempo.abs(), 0.1)
+  expect bench.hand.effort() > 0.9 and bench.controls.circling.has_gone_round()
+}
+
+test "tiny circles give little swing" { expect circled(1.0, 5.0).hand.effort() < 0.1 }
+
+test "the hand comes to rest when the pointer does" {
+  var bench = circled(1.0, 80.0)
+  bench.pass(300)
+  expect bench.hand.offset.length() < 0.02 and not bench.controls.circling.has_gone_round()
+}
+
+test "a pointer that passes by, even to and fro, hasn't gone round" {
+  var bench = Bench {}
+  for i in 0..400 {
+    bench.controls.circling.move_to(Vec2 { x: 300.0 * (F64(i) * 0.05).sin(), y: F64(i) * 0.1 })
+    bench.pass(1)
+    expect not bench.controls.circling.has_gone_round()
+  }
+}
+
+test "a finger that comes down somewhere else doesn't yank the hand" {
+  var circling = copy circled(1.0, 80.0).controls.circling
+  before = circling.aim()
+  circling.lift()
+  circling.move_to(Vec2 { x: 900.0, y: 700.0 })
+  expect (circling.aim() - before).length() < 1e-9
+}
+
+test "two taps make a turn, even if a second key goes down with each" {
+  var bench = Bench {}
+  is_clumsy = each(false, true)
+  for _ in 0..12 {
+    bench.controls.tapping.tap()
+    bench.pass(2)
+    if is_clumsy { bench.controls.tapping.tap() }
+    bench.pass(38)
+  }
+
+  expect bench.hand.tempo().is_near(1.25, 0.02)
+  bench.pass(200)
+  expect bench.hand.effort() == 0.0
+}
+
+test "the demonstration eases to its tempo, whatever the keys do" {
+  var bench = Bench {}
+  bench.controls.tapping.tap()
+  bench.pass(100, demo: 3.0)
+  expect bench.hand.tempo() < 1.8
+  bench.pass(400, demo: 3.0)
+  expect bench.hand.tempo().is_near(3.0, 0.05)
+}

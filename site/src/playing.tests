@@ -1,0 +1,34 @@
+// Helpers that play the page as a person would.
+import math { tau }
+import test_tabs { BrowserTab, css, open_blank_tab, role, wait }
+
+pub const yard = css("canvas.yard")
+
+// A small window and few frames keep the tests quick.
+pub fn open_page() -> BrowserTab {
+  tab = open_blank_tab()
+  tab.resize(900, 600)
+  tab.visit("/")
+  tab.set_frame_rate(12)
+  tab
+}
+
+// Circles the mouse round a point in the yard, with one move for each frame.
+pub fn circle(tab: BrowserTab, tempo: F64, turns: Int) {
+  for frame in 0..(F64(turns) / tempo.abs() * 12.0).round().to_int_clamped() {
+    angle = tau * tempo * F64(frame) / 12.0
+    tab.point_at(yard, 700.0 + 70.0 * angle.cos(), 300.0 + 70.0 * angle.sin())
+    wait(1s / 12)
+  }
+}
+
+pub fn tap_keys(tab: BrowserTab, every_so_often: Duration, times: Int) {
+  for i in 0..times {
+    tab.press(if i % 2 == 0 { "left" } else { "right" })
+    wait(every_so_often)
+  }
+}
+
+pub fn count_on(tab: BrowserTab) -> Int {
+  tab.texts(css(".count"))[0].to_int() else panic("the count isn't a number")
+}
