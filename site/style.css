@@ -2,34 +2,45 @@
 
 @palette { color: #ffb02e }
 
+:root {
+  --night: #1d1733;
+  --dusk: #3a3157;
+  --chalk: #fff3e0;
+  --soft-chalk: #cfc2de;
+  --amber: #ffb02e;
+  --font-sans: ui-rounded, system-ui, sans-serif;
+  --radius: 0.75rem;
+}
+
 body {
   margin: 0;
-  background: #201a36;
+  background: var(--night);
 }
 
 main {
   display: flex;
   flex-direction: column;
   height: 100dvh;
-  color: #fff3e0;
+  min-height: 20rem;
+  background: var(--night);
+  color: var(--chalk);
 }
+
+/* The yard, and what lies over it. */
 
 .stage {
   position: relative;
   flex: 1;
   overflow: hidden;
+  user-select: none;
 }
 
-.stage canvas {
+.stage canvas,
+.overlay {
   position: absolute;
   inset: 0;
   width: 100%;
   height: 100%;
-}
-
-h1 {
-  position: absolute;
-  margin: 1rem 1.5rem;
 }
 
 .yard {
@@ -37,8 +48,153 @@ h1 {
   cursor: grab;
 }
 
-.overlay {
+.overlay { pointer-events: none }
+
+h1 {
   position: absolute;
-  inset: 0;
-  pointer-events: none;
+  top: 1rem;
+  left: 1.5rem;
+  margin: 0;
+  font: italic 400 clamp(1rem, 1.7vw, 1.4rem) / 1.05 Georgia, "Times New Roman", serif;
+  letter-spacing: 0;
+}
+
+h1 span {
+  display: block;
+  font-size: 1.75em;
+  font-weight: 700;
+}
+
+.score {
+  position: absolute;
+  top: 0.6rem;
+  right: 1.5rem;
+  text-align: right;
+  text-shadow: 0 1px 8px rgb(29 23 51 / 0.5);
+}
+
+.count {
+  display: inline-block;
+  margin-right: 0.4rem;
+  font-size: clamp(2.5rem, 5vw, 4rem);
+  font-variant-numeric: tabular-nums;
+  line-height: 1.05;
+  animation: land 0.25s ease-out;
+}
+
+@keyframes land {
+  from { transform: translateY(-0.1em) scale(1.15); color: var(--amber) }
+}
+
+.hint {
+  position: absolute;
+  bottom: 1rem;
+  left: 50%;
+  display: flex;
+  width: max-content;
+  max-width: 94%;
+  gap: 0.85rem;
+  align-items: center;
+  margin: 0;
+  padding: 0.6rem 1.2rem 0.6rem 0.8rem;
+  border-radius: 2rem;
+  background: rgb(29 23 51 / 0.82);
+  line-height: 1.3;
+  transform: translateX(-50%);
+}
+
+.hint small {
+  display: block;
+  color: var(--soft-chalk);
+}
+
+/* The dot goes round at the pace that the jumper likes. */
+.orbit {
+  position: relative;
+  flex: none;
+  width: 2.1rem;
+  height: 2.1rem;
+  border: 2px dotted var(--soft-chalk);
+  border-radius: 50%;
+  animation: orbit 0.95s linear infinite;
+}
+
+.orbit::after {
+  content: "";
+  position: absolute;
+  top: -0.4rem;
+  left: calc(50% - 0.35rem);
+  width: 0.7rem;
+  height: 0.7rem;
+  border-radius: 50%;
+  background: var(--amber);
+}
+
+@keyframes orbit {
+  to { transform: rotate(1turn) }
+}
+
+/* The bar of controls. */
+
+.bar {
+  display: flex;
+  gap: 0.75rem 2.5rem;
+  align-items: center;
+  justify-content: space-between;
+  padding: 0.6rem 1.5rem 1.15rem;
+}
+
+.bar button {
+  border-color: transparent;
+  background: var(--dusk);
+  color: var(--chalk);
+  white-space: nowrap;
+}
+
+.bar button:hover { filter: brightness(1.15) }
+.bar .segmented { background: var(--dusk) }
+
+.bar .segmented [aria-pressed="true"] {
+  background: var(--chalk);
+  color: var(--night);
+}
+
+.actions {
+  display: flex;
+  gap: 0.5rem;
+}
+
+.demo { min-width: 10rem }
+
+.bar .primary {
+  background: var(--amber);
+  color: #2d1c00;
+}
+
+@media (max-width: 50rem) {
+  h1 { left: 1rem }
+  .score { right: 1rem }
+
+  .hint {
+    bottom: 0.6rem;
+    font-size: 0.875rem;
+  }
+
+  .bar {
+    flex-wrap: wrap;
+    gap: 0.9rem 0.5rem;
+    padding-inline: 1rem;
+  }
+
+  .bar button { padding-inline: 0.6rem }
+  .demo { min-width: 0 }
+}
+
+@media (hover: none) {
+  .hint .keys { display: none }
+}
+
+@media (prefers-reduced-motion: reduce) {
+  .count,
+  .orbit { animation: none }
 }

@@ -1,6 +1,8 @@
 // The page: the yard with its count, and a bar of controls below.
 import icons { Icon }
+import ./gauge { Gauge }
 import ./play
+import ./rope_kind { RopeKind }
 import ./stage { Stage }
 
 fn press_key(event: KeyEvent) {
@@ -12,17 +14,65 @@ fn press_key(event: KeyEvent) {
 view Page() {
   <main class="dark" on.keydown={press_key(event)}>
     <Stage>
-      <h1>"Turning the Long Ropes"</h1>
-      <p class="count">{play.count}</p>
+      <h1>"Turning the " <span>"Long Ropes"</span></h1>
+      <Score/>
+      <Hint/>
+      <p class="sr-only remark" role="status">{play.remark.words}</p>
     </Stage>
     <div class="bar">
-      <button class="primary" on.click={play.set_demo(not play.is_demo)}>
-        if play.is_demo {
-          <Icon name={icons.hand}/>"Take the ropes"
-        } else {
-          <Icon name={icons.eye}/>"Show me"
-        }
-      </button>
+      <RopeChoice/>
+      <Gauge/>
+      <div class="actions"><DemoButton/></div>
     </div>
   </main>
+}
+
+view Score() {
+  <div class="score">
+    // The key restarts the number's animation with each jump.
+    <strong class="count" key={play.count}>{play.count}</strong>
+    <span>
+      if play.count == 1 { "jump" } else { "jumps" }
+    </span>
+  </div>
+}
+
+view Hint() {
+  if play.is_demo or play.is_idle {
+    <p class="hint">
+      <span class="orbit"></span>
+      <span>
+        <strong>
+          if play.is_demo {
+            "Draw circles to take the ropes"
+          } else {
+            "Your turn: draw circles, about one a second"
+          }
+        </strong>
+        <small class="keys">"Anywhere in the yard. Or tap ← and → to a steady beat."</small>
+      </span>
+    </p>
+  }
+}
+
+view RopeChoice() {
+  <div class="segmented" role="group" aria-label="Rope">
+    for kind in RopeKind.all {
+      <button aria-pressed={kind == play.rope_kind} on.click={play.choose_rope(kind)}>
+        {kind.label}
+      </button>
+    }
+  </div>
+}
+
+view DemoButton() {
+  <button class="demo" class.primary={play.is_demo} on.click={play.set_demo(not play.is_demo)}>
+    if play.is_demo {
+      <Icon name={icons.hand}/>
+      "Take the ropes"
+    } else {
+      <Icon name={icons.eye}/>
+      "Show me"
+    }
+  </button>
 }

@@ -1,4 +1,4 @@
-import test_tabs { css, open_blank_tab, wait }
+import test_tabs { css, open_blank_tab, role, wait }
 import ./playing { circle, count_on, open_page, tap_keys, yard }
 
 with test_tabs
@@ -56,4 +56,26 @@ test "a hidden tab picks up where it left off" {
   tab.show()
   wait(1s)
   expect before + 2 <= count_on(tab) <= before + 3
+}
+
+test "taking the ropes starts a new game, with the ropes at rest and a hint" {
+  tab = open_page()
+  wait(7s)
+  tab.click("Take the ropes")
+  wait(3s)
+  expect count_on(tab) == 0 and tab.texts(role(:status)) == ["Turn them for me!"]
+  expect tab.texts(css(".shape, .tempo")) == ["Slack", "0.0 turns a second"]
+  expect tab.has_text(css(".hint"), "Your turn")
+  tap_keys(tab, 450ms, 4)
+  expect tab.count(css(".hint")) == 0
+}
+
+test "another rope starts a new game, and the same rope doesn't" {
+  tab = open_page()
+  wait(7s)
+  before = count_on(tab)
+  tab.click("Heavy rope")
+  expect count_on(tab) == before and before > 0
+  tab.click("Light cord")
+  expect count_on(tab) == 0 and tab.texts(css("[aria-pressed=true]")) == ["Light cord"]
 }

@@ -2,14 +2,23 @@
 import ./manner { Manner }
 import ./physics/vector { Vec3 }
 import ./physics/yard { Yard, tick_seconds }
+import ./remark { Remark, remark_on }
 
 const trail_length = 18
+
+// A remark stays up for this many seconds, so that it can be read.
+const shortest_remark = 0.9
 
 pub type Effects {
   // Each rope's shape at the last few ticks, oldest first.
   pub readonly first_trail: List<List<Vec3>> = [],
   pub readonly second_trail: List<List<Vec3>> = [],
   pub readonly manner: Manner = Manner(),
+  pub readonly remark: Remark = :start_turning,
+  pub readonly remark_age: F64 = 0.0,
+
+  // The hand's tempo, smoothed so that the gauge doesn't flicker.
+  pub readonly tempo: F64 = 0.0,
 }
 
 pub fn Effects.new() -> Effects { Effects {} }
@@ -18,6 +27,16 @@ pub fn Effects.tick(edit self, yard: Yard) {
   extend_trail(edit @first_trail, yard.first.points())
   extend_trail(edit @second_trail, yard.second.points())
   @manner.follow(yard.skipping.jumper, tick_seconds)
+  @tempo += (yard.hand.tempo() - @tempo) * 3.0 * tick_seconds
+  @keep_up_with(remark_on(yard))
+}
+
+fn Effects.keep_up_with(edit self, latest: Remark) {
+  @remark_age += tick_seconds
+  if latest != @remark and (latest.is_urgent or @remark_age > shortest_remark) {
+    @remark = latest
+    @remark_age = 0.0
+  }
 }
 
 fn extend_trail(edit trail: List<List<Vec3>>, take points: List<Vec3>) {

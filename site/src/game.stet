@@ -1,23 +1,24 @@
 // One game, which turns the time between frames into whole ticks.
 import ./controls/controls { Controls }
 import ./effects { Effects }
-import ./physics/material { Material }
 import ./physics/yard { Yard, tick_seconds }
+import ./rope_kind { RopeKind }
 
 // A hidden tab gets no frames, so a long gap counts as a short one.
 const longest_frame = 0.1
 
 pub type Game {
-  // A game is the player's or a demonstration from start to finish, so their counts never mix.
+  // These two hold from a game's start to its finish, so that unlike counts never mix.
   pub readonly is_demo: Bool,
+  pub readonly rope_kind: RopeKind,
   pub readonly yard: Yard,
   pub readonly effects: Effects = Effects(),
   pub readonly seconds: F64 = 0.0,
   unspent_seconds: F64 = 0.0,
 }
 
-pub fn Game.new(material: Material, is_demo: Bool) -> Game {
-  Game { is_demo, yard: Yard(material) }
+pub fn Game.new(rope_kind: RopeKind, is_demo: Bool) -> Game {
+  Game { is_demo, rope_kind, yard: Yard(rope_kind.material()) }
 }
 
 pub fn Game.count(self) -> Int { @yard.skipping.tally.count }

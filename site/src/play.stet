@@ -1,26 +1,41 @@
 // The page's state, and everything that the player can do to it.
 import ./controls/controls { Controls }
 import ./game { Game }
-import ./physics/material { heavy_rope }
 import ./physics/vector { Vec2 }
+import ./rope_kind { RopeKind }
 
 // The page opens on a demonstration, unless the player would rather that things kept still.
-pub var game = Game(heavy_rope, not Window.matches_media("(prefers-reduced-motion: reduce)"))
+pub var game = Game(:heavy, not Window.matches_media("(prefers-reduced-motion: reduce)"))
 pub var input = Controls()
-pub var demo_tempo = 1.1
+
+// The demonstration's pace, in tenths of a turn a second.
+pub var demo_tenths = 11
 
 // The pointer that's held down, if one is. Any other fingers are ignored until it lifts.
 var held_pointer: Int? = none
 
 pub live is_demo = @game.is_demo
 pub live count = @game.count()
+pub live rope_kind = @game.rope_kind
+pub live shape = @game.yard.shape()
+pub live tempo = @game.effects.tempo.round_to(2)
+pub live remark = @game.effects.remark
+pub live is_idle = @tempo < 0.4 and not @game.yard.skipping.jumper.doing.is_in_play()
 
-pub fn advance(seconds: F64) { @game.advance(edit @input, @demo_tempo, seconds) }
+pub fn advance(seconds: F64) {
+  @game.advance(edit @input, F64(@demo_tenths) / 10.0, seconds)
+}
 
 pub fn set_demo(is_wanted: Bool) {
   if is_wanted == @game.is_demo { return }
-  @game = Game(@game.yard.material(), is_wanted)
+  @game = Game(@game.rope_kind, is_wanted)
   @input.circling.forget_turns()
+}
+
+pub fn set_demo_tenths(tenths: Int) { @demo_tenths = tenths }
+
+pub fn choose_rope(kind: RopeKind) {
+  if kind != @game.rope_kind { @game = Game(kind, @game.is_demo) }
 }
 
 pub fn press(event: PointerEvent) {

@@ -183,7 +183,7 @@ fn paint_chalk(pen: Pen, camera: Camera) {
   corners = [(0.0, 0.0), (1.0, 0.0), (1.0, 1.0), (0.0, 1.0), (0.0, 0.0)]
   for i, (along, across) in squares {
     square = corners.map(
-      ((x, y)) => Vec2 { x: 1.7, y: -2.0 } + Vec2 { x: along + x, y: across + y } * 0.45
+      ((x, y)) => Vec2 { x: -4.1, y: 2.0 } + Vec2 { x: along + x, y: across + y } * 0.45
     )
     chalk_line(pen, camera, square, ["#ffd98a", "#9fe8e0", "#ffb0c4"][i % 3])
   }

@@ -26,9 +26,11 @@ pub data Camera {
   center: Vec2 = Vec2 {},
 }
 
-// On a narrow screen the camera swings round to look along the ropes, so that they stay large.
+// On a narrow screen the camera swings round to look along the ropes, so that they stay large,
+// and leaves room below them for a thumb to circle in.
 pub fn Camera.new(width: F64, height: F64) -> Camera {
-  yaw = (52.0 - 27.0 * ramp(width / height, 0.6, 1.4)).to_radians()
+  wideness = ramp(width / height, 0.6, 1.4)
+  yaw = (52.0 - 27.0 * wideness).to_radians()
   var camera = Camera {
     width,
     height,
@@ -43,7 +45,7 @@ pub fn Camera.new(width: F64, height: F64) -> Camera {
   camera.focal_length = zoom
   camera.center = Vec2 {
     x: width / 2.0 - (least.x + most.x) / 2.0 * zoom,
-    y: spare_height * 0.86 - least.y * zoom,
+    y: spare_height * (0.56 + 0.28 * wideness) - least.y * zoom,
   }
 
   camera

@@ -102,7 +102,7 @@ fn draw_body(pen: Pen, camera: Camera, figure: Figure) {
   down = hips - neck
   across = Vec2 { x: down.y, y: -down.x } * (half_width / down.length())
   (chest, waist) = (neck + down * 0.14, neck + down * 0.9)
-  pen.line([hips - across * 0.3, hips + across * 0.3], 0.145 * meter, figure.outfit.shorts)
+  pen.line([hips - across * 0.45, hips + across * 0.45], 0.115 * meter, figure.outfit.shorts)
   draw_part(pen, camera, figure, [figure.neck, figure.head.at], 0.06, figure.head.look.skin)
   pen.polygon(
     [chest - across * 0.85, chest + across * 0.85, waist + across, waist - across],

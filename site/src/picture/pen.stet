@@ -124,3 +124,20 @@ pub fn Pen.glow(self, center: Vec2, radius: Vec2, rgb: Str, opacity: F64) {
   @context.fill_rect(-1, -1, 2, 2)
   @context.restore()
 }
+
+fn Pen.choose_font(self, size: F64) {
+  @context.font = "700 {size}px ui-rounded, system-ui, sans-serif"
+  @context.text_align = :center
+  @context.text_baseline = :middle
+}
+
+pub fn Pen.width_of(self, words: Str, size: F64) -> F64 {
+  @choose_font(size)
+  @context.measure_text(words).width
+}
+
+pub fn Pen.write(self, words: Str, middle: Vec2, size: F64, color: Str) {
+  @choose_font(size)
+  @context.fill_style = color
+  @context.fill_text(words, middle.x, middle.y)
+}

@@ -10,7 +10,7 @@ pub const first_dye = Dye { color: "#ffb02e", twist: "#fff1c4" }
 pub const second_dye = Dye { color: "#2fd6cf", twist: "#dcfffa" }
 
 // In meters. Both are drawn thicker than life, so that they can be followed at speed.
-fn width_of(rope: Rope) -> F64 { 0.004 + 0.034 * rope.material.weight }
+fn width_of(rope: Rope) -> F64 { 0.01 + 0.03 * rope.material.weight }
 
 // The piece of rope round one bead, which bends there and meets its neighbors smoothly.
 pub fn draw_piece(pen: Pen, camera: Camera, rope: Rope, bead: Int, dye: Dye) {

@@ -2,6 +2,7 @@
 import ../game { Game }
 import ../physics/rope { links }
 import ../physics/yard { Yard }
+import ./bubble { draw_bubble }
 import ./camera { Camera }
 import ./cast
 import ./figure { Figure }
@@ -29,6 +30,8 @@ pub fn draw_scene(pen: Pen, camera: Camera, game: Game) {
       :fist(turner, side) => figure.draw_hand(pen, camera, children[turner], side)
     }
   }
+
+  draw_bubble(pen, camera, children[2].head.at, game.effects.remark.words, game.effects.remark_age)
 }
 
 fn back_to_front(camera: Camera, yard: Yard, children: [Figure]) -> List<(F64, Piece)> {

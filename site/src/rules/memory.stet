@@ -4,7 +4,9 @@ import ./outline { Outline, Side }
 pub const ticks_per_second = 120
 
 // How many ticks a turn takes, for the turns that she's willing to jump.
-pub type Turn = Int where 56 <= it <= 200
+pub const fastest_turn = 56
+pub const slowest_turn = 200
+pub type Turn = Int where fastest_turn <= it <= slowest_turn
 
 const turns_watched = 3
 const ticks_remembered = 410

@@ -1,0 +1,96 @@
+.gauge {
+  flex: 1 1 22rem;
+  max-width: 40rem;
+}
+
+.reading {
+  display: flex;
+  justify-content: space-between;
+  align-items: baseline;
+  margin: 0 0 0.4rem;
+}
+
+.tempo {
+  color: var(--soft-chalk);
+  font-size: 0.875rem;
+  font-variant-numeric: tabular-nums;
+}
+
+.track {
+  position: relative;
+  display: flex;
+  height: 1.5rem;
+}
+
+.zone {
+  overflow: hidden;
+  font-size: 0.75rem;
+  font-weight: 600;
+  line-height: 1.5rem;
+  text-align: center;
+  white-space: nowrap;
+  transition: width 0.3s;
+}
+
+.slow { background: var(--dusk); color: var(--soft-chalk); border-radius: 0.75rem 0 0 0.75rem }
+.arch { background: #7fd18b; color: #14301c }
+.double { background: #8fb4ff; color: #101f45 }
+.triple { background: #ff7ba3; color: #450a1e; border-radius: 0 0.75rem 0.75rem 0 }
+
+.needle {
+  position: absolute;
+  top: -0.25rem;
+  bottom: -0.25rem;
+  width: 4px;
+  margin-left: -2px;
+  border-radius: 2px;
+  background: white;
+  box-shadow: 0 0 0 2px var(--night);
+  transition: left 0.15s linear;
+}
+
+/* The slider lies over the track, and overhangs by half a thumb so that the two scales agree. */
+input {
+  position: absolute;
+  inset: 0 -0.6rem auto;
+  width: calc(100% + 1.2rem);
+  max-width: none;
+  height: 2.4rem;
+  min-height: 0;
+  margin: 0;
+  padding: 0;
+  background: none;
+  appearance: none;
+  cursor: ew-resize;
+}
+
+input::-webkit-slider-runnable-track { background: none }
+input::-moz-range-track { background: none }
+
+input::-webkit-slider-thumb {
+  width: 1.2rem;
+  height: 1.2rem;
+  margin-top: 0.9rem;
+  border: 3px solid var(--night);
+  border-radius: 50%;
+  background: white;
+  appearance: none;
+}
+
+input::-moz-range-thumb {
+  box-sizing: border-box;
+  width: 1.2rem;
+  height: 1.2rem;
+  border: 3px solid var(--night);
+  border-radius: 50%;
+  background: white;
+  transform: translateY(0.45rem);
+}
+
+@media (max-width: 50rem) {
+  .gauge {
+    order: -1;
+    flex-basis: 100%;
+    max-width: none;
+  }
+}

@@ -1,0 +1,42 @@
+import test_tabs { BrowserTab, css, wait }
+import ./playing { count_on, open_page }
+
+with test_tabs
+
+const slider = "Pace of the demonstration"
+
+fn reading(tab: BrowserTab) -> List<Text> { tab.texts(css(".shape, .tempo, .remark")) }
+
+fn needle_is_in(tab: BrowserTab, zone: Str) -> Bool {
+  (needle, band) = (tab.bounding_box(css(".needle")), tab.bounding_box(css(".zone", text: zone)))
+  band.x < needle.x and needle.x + needle.width < band.x + band.width
+}
+
+test "the same pace is a double loop in heavy rope and an arch in light cord" {
+  tab = open_page()
+  tab.type(slider, "19")
+  wait(7s)
+  expect reading(tab) == ["Too fast for me!", "Double loop", "1.9 turns a second"]
+  expect needle_is_in(tab, "2 loops") and count_on(tab) == 0
+
+  tab.click("Light cord")
+  wait(7s)
+  expect tab.texts(css(".shape")) == ["Smooth arch"]
+  expect needle_is_in(tab, "she'll jump") and count_on(tab) > 0
+}
+
+test "the gauge's other zones say what happens in them" {
+  (tenths, zone, expected) =
+    each(("5", "slow", "A bit faster!"), ("30", "3 loops", "Too fast for me!"))
+
+  tab = open_page()
+  tab.type(slider, tenths)
+  wait(8s)
+  expect needle_is_in(tab, zone) and reading(tab)[0] == expected
+}
+
+test "arrow keys on the slider change the pace, and don't take the ropes" {
+  tab = open_page()
+  tab.press_in(slider, "right")
+  expect tab.value(slider) == "12" and tab.is_visible("Take the ropes")
+}
