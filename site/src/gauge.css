@@ -39,13 +39,12 @@
 
 .needle {
   position: absolute;
-  top: -0.25rem;
-  bottom: -0.25rem;
-  width: 4px;
-  margin-left: -2px;
-  border-radius: 2px;
+  top: -0.3rem;
+  width: 0.9rem;
+  height: 0.7rem;
+  margin-left: -0.45rem;
   background: white;
-  box-shadow: 0 0 0 2px var(--night);
+  clip-path: polygon(0 0, 100% 0, 50% 100%);
   transition: left 0.15s linear;
 }
 
@@ -55,12 +54,13 @@ input {
   inset: 0 -0.6rem auto;
   width: calc(100% + 1.2rem);
   max-width: none;
-  height: 2.4rem;
+  height: 2.5rem;
   min-height: 0;
   margin: 0;
   padding: 0;
   background: none;
   appearance: none;
+  overflow: visible;
   cursor: ew-resize;
 }
 
@@ -70,7 +70,7 @@ input::-moz-range-track { background: none }
 input::-webkit-slider-thumb {
   width: 1.2rem;
   height: 1.2rem;
-  margin-top: 0.9rem;
+  margin-top: 1.2rem;
   border: 3px solid var(--night);
   border-radius: 50%;
   background: white;
@@ -84,7 +84,7 @@ input::-moz-range-thumb {
   border: 3px solid var(--night);
   border-radius: 50%;
   background: white;
-  transform: translateY(0.45rem);
+  transform: translateY(0.6rem);
 }
 
 @media (max-width: 50rem) {

@@ -9,7 +9,7 @@ fn reading(tab: BrowserTab) -> List<Text> { tab.texts(css(".shape, .tempo, .rema
 
 fn needle_is_in(tab: BrowserTab, zone: Str) -> Bool {
   (needle, band) = (tab.bounding_box(css(".needle")), tab.bounding_box(css(".zone", text: zone)))
-  band.x < needle.x and needle.x + needle.width < band.x + band.width
+  band.x < needle.x + needle.width / 2.0 < band.x + band.width
 }
 
 test "the same pace is a double loop in heavy rope and an arch in light cord" {
