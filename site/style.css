@@ -86,6 +86,21 @@ h1 span {
   from { transform: translateY(-0.1em) scale(1.15); color: var(--amber) }
 }
 
+.rhyme {
+  position: absolute;
+  top: 1.5rem;
+  left: 50%;
+  margin: 0;
+  color: rgb(255 243 224 / 0.5);
+  font: italic 700 clamp(1.1rem, 2.2vw, 2rem) / 1.2 Georgia, "Times New Roman", serif;
+  text-shadow: 0 1px 8px rgb(29 23 51 / 0.6);
+  white-space: nowrap;
+  transform: translateX(-50%);
+}
+
+.rhyme .sung { color: var(--chalk) }
+.rhyme .now { color: #ffd36b }
+
 .hint {
   position: absolute;
   bottom: 1rem;
@@ -174,6 +189,7 @@ h1 span {
 @media (max-width: 50rem) {
   h1 { left: 1rem }
   .score { right: 1rem }
+  .rhyme { top: 9.5rem }
 
   .hint {
     bottom: 0.6rem;

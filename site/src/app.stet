@@ -2,6 +2,7 @@
 import icons { Icon }
 import ./gauge { Gauge }
 import ./play
+import ./rhyme { place_after }
 import ./rope_kind { RopeKind }
 import ./stage { Stage }
 
@@ -16,6 +17,7 @@ view Page() {
     <Stage>
       <h1>"Turning the " <span>"Long Ropes"</span></h1>
       <Score/>
+      <Rhyme/>
       <Hint/>
       <p class="sr-only remark" role="status">{play.remark.words}</p>
     </Stage>
@@ -35,6 +37,16 @@ view Score() {
       if play.count == 1 { "jump" } else { "jumps" }
     </span>
   </div>
+}
+
+view Rhyme() {
+  if place_after(play.count) is some(place) {
+    <p class="rhyme">
+      for beat, words in place.line.beats() key beat {
+        <span class.sung={beat <= place.beat} class.now={beat == place.beat}>{words}</span>
+      }
+    </p>
+  }
 }
 
 view Hint() {

@@ -1,4 +1,4 @@
-import test_tabs { css, open_blank_tab, role, wait }
+import test_tabs { becomes_true, css, open_blank_tab, role, wait }
 import ./playing { circle, count_on, open_page, tap_keys, yard }
 
 with test_tabs
@@ -78,4 +78,15 @@ test "another rope starts a new game, and the same rope doesn't" {
   expect count_on(tab) == before and before > 0
   tab.click("Light cord")
   expect count_on(tab) == 0 and tab.texts(css("[aria-pressed=true]")) == ["Light cord"]
+}
+
+test "the rhyme moves on by a beat with each jump" {
+  tab = open_page()
+  expect tab.count(css(".rhyme")) == 0
+  expect becomes_true(10s, () => count_on(tab) == 1)
+  expect tab.texts(css(".rhyme")) == ["Teddy bear, teddy bear, turn around"]
+  expect tab.texts(css(".sung")) == ["Teddy bear,"] and tab.has_text(css(".score"), "jump")
+  expect becomes_true(5s, () => count_on(tab) == 7)
+  expect tab.texts(css(".rhyme")) == ["Teddy bear, teddy bear, touch the ground"]
+  expect tab.count(css(".sung")) == 3 and tab.texts(css(".now")) == ["touch the"]
 }

@@ -1,5 +1,7 @@
 // Things that are only for show. Nothing here changes what the ropes or the jumper do.
+import ./dust { Dust }
 import ./manner { Manner }
+import ./physics/rope { Slap }
 import ./physics/vector { Vec3 }
 import ./physics/yard { Yard, tick_seconds }
 import ./remark { Remark, remark_on }
@@ -13,6 +15,7 @@ pub type Effects {
   // Each rope's shape at the last few ticks, oldest first.
   pub readonly first_trail: List<List<Vec3>> = [],
   pub readonly second_trail: List<List<Vec3>> = [],
+  pub readonly dust: Dust = Dust(),
   pub readonly manner: Manner = Manner(),
   pub readonly remark: Remark = :start_turning,
   pub readonly remark_age: F64 = 0.0,
@@ -23,10 +26,12 @@ pub type Effects {
 
 pub fn Effects.new() -> Effects { Effects {} }
 
-pub fn Effects.tick(edit self, yard: Yard) {
+pub fn Effects.tick(edit self, yard: Yard, slaps: [Slap]) {
   extend_trail(edit @first_trail, yard.first.points())
   extend_trail(edit @second_trail, yard.second.points())
-  @manner.follow(yard.skipping.jumper, tick_seconds)
+  for slap in slaps { @dust.kick(slap, yard.material().weight) }
+  @dust.tick(tick_seconds)
+  @manner.follow(yard.skipping, tick_seconds)
   @tempo += (yard.hand.tempo() - @tempo) * 3.0 * tick_seconds
   @keep_up_with(remark_on(yard))
 }

@@ -29,7 +29,7 @@ pub fn Game.advance(edit self, edit controls: Controls, demo_tempo: F64, seconds
     @unspent_seconds -= tick_seconds
     @seconds += tick_seconds
     aim = controls.next_aim(if @is_demo { demo_tempo } else { none }, tick_seconds)
-    _ = @yard.tick(aim)
-    @effects.tick(@yard)
+    slaps = @yard.tick(aim)
+    @effects.tick(@yard, slaps)
   }
 }

@@ -2,7 +2,9 @@
 // one pose to another.
 import math { pi, tau }
 import ./physics/vector { Vec3 }
+import ./rhyme { Line, Place, place_after }
 import ./rules/jumper { Jumper }
+import ./rules/skipping { Skipping }
 
 // Headings are radians from the x axis toward z. This one faces the viewer, and a little toward the
 // player.
@@ -24,15 +26,17 @@ pub type Manner {
 
 pub fn Manner.new() -> Manner { Manner {} }
 
-pub fn Manner.follow(edit self, jumper: Jumper, seconds: F64) {
+pub fn Manner.follow(edit self, skipping: Skipping, seconds: F64) {
+  jumper = skipping.jumper
+  place = if jumper.doing is :jumping(_) { place_after(skipping.tally.count) } else { none }
   lift = F64(jumper.lift) / 1000.0
   is_traveling = jumper.doing is :running_in(_) | :hopping_out(_) | :walking_off(_)
-  turn = (heading_for(jumper) - @heading + pi).floor_mod(tau) - pi
+  turn = (heading_for(jumper) + twirl_at(place) - @heading + pi).floor_mod(tau) - pi
   @heading += turn * 14.0 * seconds
   @crouch += (crouch_for(jumper) - @crouch) * 30.0 * seconds
   @stride += ((if is_traveling and lift == 0.0 { 0.14 } else { 0.0 }) - @stride) * 25.0 * seconds
   @hair += (lift * 0.3 - 0.03 - @hair) * 12.0 * seconds
-  @hand = @hand.toward(hand_for(jumper), 18.0 * seconds)
+  @hand = @hand.toward(hand_for(jumper, place?.action()), 18.0 * seconds)
 }
 
 fn heading_for(jumper: Jumper) -> F64 {
@@ -44,12 +48,31 @@ fn heading_for(jumper: Jumper) -> F64 {
   }
 }
 
+// She gets round in three hops, each of less than half a turn, so that she keeps going one way.
+fn twirl_at(place: Place?) -> F64 {
+  match place {
+    some(Place { line: :turn_around, beat: 2 }) => 0.75 * pi
+    some(Place { line: :turn_around, beat: 3 }) => 1.5 * pi
+    else => 0.0
+  }
+}
+
 fn crouch_for(jumper: Jumper) -> F64 {
   if jumper.doing == :tripped { return 0.13 }
   if jumper.doing.is_in_play() and jumper.lift == 0 { 0.08 } else { 0.01 }
 }
 
-fn hand_for(jumper: Jumper) -> Vec3 {
+table hand_acting(line: Line) -> Vec3 {
+  :turn_around      => Vec3 { y: -0.25, z: 0.24 }
+  :touch_the_ground => Vec3 { x: 0.17, y: -0.48, z: 0.08 }
+  :reach_up_high    => Vec3 { x: 0.05, y: 0.34, z: 0.2 }
+  :try_to_fly       => Vec3 { y: -0.02, z: 0.45 }
+  :pat_your_head    => Vec3 { x: 0.06, y: 0.27, z: 0.08 }
+  :go_to_bed        => Vec3 { x: 0.15, y: 0.02, z: 0.02 }
+}
+
+fn hand_for(jumper: Jumper, action_line: Line?) -> Vec3 {
+  if action_line is some(line) { return hand_acting(line) }
   if jumper.doing == :tripped { return hands_flung }
   hands_ready + Vec3 { x: -0.2, y: 0.35, z: 0.3 } * (F64(jumper.lift) / 1000.0)
 }

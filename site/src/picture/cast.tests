@@ -1,13 +1,14 @@
 import ../physics/material { heavy_rope }
 import ../physics/turning { Player, ticks_in }
 import ../physics/yard { tick_seconds }
+import ../rhyme { rhyme_length }
 
 test "the jumper is drawn where the rules have her, and the turners hold the ropes' ends" {
   var turning = Player(heavy_rope), manner = Manner()
-  for _ in 0..ticks_in(8.0) {
+  for _ in 0..ticks_in(18.0) {
     turning.tick(1.1)
     yard = turning.yard
-    manner.follow(yard.skipping.jumper, tick_seconds)
+    manner.follow(yard.skipping, tick_seconds)
     (figure, body) = (jumper(yard, manner), yard.skipping.jumper.body())
     expect figure.feet.all(foot => (foot.y * 1000.0).is_near(F64(body.low), 0.001))
     expect (figure.hips.z * 2000.0).is_near(F64(body.near + body.far), 0.001)
@@ -16,5 +17,5 @@ test "the jumper is drawn where the rules have her, and the turners hold the rop
     expect partner(yard).hands == [yard.first.beads[links].at, yard.second.beads[links].at]
   }
 
-  expect turning.count() > 0
+  expect turning.count() > rhyme_length
 }

@@ -1,6 +1,8 @@
 // Drawing one frame of everything that moves.
+import ../dust { Mote }
 import ../game { Game }
 import ../physics/rope { links }
+import ../physics/vector { Vec2 }
 import ../physics/yard { Yard }
 import ./bubble { draw_bubble }
 import ./camera { Camera }
@@ -31,7 +33,18 @@ pub fn draw_scene(pen: Pen, camera: Camera, game: Game) {
     }
   }
 
+  for mote in game.effects.dust.motes { draw_mote(pen, camera, mote) }
   draw_bubble(pen, camera, children[2].head.at, game.effects.remark.words, game.effects.remark_age)
+}
+
+fn draw_mote(pen: Pen, camera: Camera, mote: Mote) {
+  radius = mote.size * (0.4 + mote.age) * camera.scale_at(mote.at)
+  pen.glow(
+    camera.project(mote.at),
+    Vec2 { x: 2.4, y: 1.3 } * radius,
+    "255 226 207",
+    0.4 * (1.0 - mote.age),
+  )
 }
 
 fn back_to_front(camera: Camera, yard: Yard, children: [Figure]) -> List<(F64, Piece)> {
