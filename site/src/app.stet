@@ -4,6 +4,7 @@ import ./gauge { Gauge }
 import ./play
 import ./rhyme { place_after }
 import ./rope_kind { RopeKind }
+import ./sound
 import ./stage { Stage }
 
 fn press_key(event: KeyEvent) {
@@ -24,7 +25,7 @@ view Page() {
     <div class="bar">
       <RopeChoice/>
       <Gauge/>
-      <div class="actions"><DemoButton/></div>
+      <div class="actions"><SoundButton/><DemoButton/></div>
     </div>
   </main>
 }
@@ -75,6 +76,18 @@ view RopeChoice() {
       </button>
     }
   </div>
+}
+
+view SoundButton() {
+  <button
+    class="icon"
+    aria-label="Sound"
+    title="Sound"
+    aria-pressed={sound.is_on}
+    on.click={sound.toggle()}
+  >
+    <Icon name={if sound.is_on { icons.volume_2 } else { icons.volume_x }}/>
+  </button>
 }
 
 view DemoButton() {

@@ -77,7 +77,7 @@ test "another rope starts a new game, and the same rope doesn't" {
   tab.click("Heavy rope")
   expect count_on(tab) == before and before > 0
   tab.click("Light cord")
-  expect count_on(tab) == 0 and tab.texts(css("[aria-pressed=true]")) == ["Light cord"]
+  expect count_on(tab) == 0 and tab.texts(css(".segmented [aria-pressed=true]")) == ["Light cord"]
 }
 
 test "the rhyme moves on by a beat with each jump" {
@@ -89,4 +89,14 @@ test "the rhyme moves on by a beat with each jump" {
   expect becomes_true(5s, () => count_on(tab) == 7)
   expect tab.texts(css(".rhyme")) == ["Teddy bear, teddy bear, touch the ground"]
   expect tab.count(css(".sung")) == 3 and tab.texts(css(".now")) == ["touch the"]
+}
+
+test "sound starts off, and turning it on or off doesn't disturb the game" {
+  tab = open_page()
+  expect tab.attribute("Sound", "aria-pressed") == "false"
+  tab.click("Sound")
+  wait(7s)
+  expect tab.attribute("Sound", "aria-pressed") == "true" and count_on(tab) > 0
+  tab.click("Sound")
+  expect tab.attribute("Sound", "aria-pressed") == "false" and count_on(tab) > 0
 }

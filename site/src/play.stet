@@ -3,6 +3,7 @@ import ./controls/controls { Controls }
 import ./game { Game }
 import ./physics/vector { Vec2 }
 import ./rope_kind { RopeKind }
+import ./sound
 
 // The page opens on a demonstration, unless the player would rather that things kept still.
 pub var game = Game(:heavy, not Window.matches_media("(prefers-reduced-motion: reduce)"))
@@ -23,7 +24,8 @@ pub live remark = @game.effects.remark
 pub live is_idle = @tempo < 0.4 and not @game.yard.skipping.jumper.doing.is_in_play()
 
 pub fn advance(seconds: F64) {
-  @game.advance(edit @input, F64(@demo_tenths) / 10.0, seconds)
+  cues = @game.advance(edit @input, F64(@demo_tenths) / 10.0, seconds)
+  sound.perform(cues, @game.yard.first.top_speed(), @game.yard.material().weight)
 }
 
 pub fn set_demo(is_wanted: Bool) {

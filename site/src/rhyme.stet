@@ -30,6 +30,17 @@ pub fn Place.action(self) -> Line? {
   if @beat >= 2 { @line } else { none }
 }
 
+// The playground chant for this beat, a note to a syllable, in semitones above its key. Every
+// second line comes to rest on the key note.
+pub fn Place.notes(self) -> List<Int> {
+  is_answer = Int(@line) % 2 == 1
+  match @beat {
+    0 | 1 => [7, 7, 4]
+    2 => if is_answer { [4, 2] } else { [7, 9] }
+    else => if is_answer { [0] } else { [7] }
+  }
+}
+
 expect place_after(0) is none
 expect place_after(1) == Place { line: :turn_around, beat: 0 }
 expect place_after(8) == Place { line: :touch_the_ground, beat: 3 }

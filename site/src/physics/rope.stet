@@ -70,6 +70,7 @@ pub fn Rope.new(material: Material, lane: F64) -> Rope {
 pub fn Rope.player_hand(self) -> Vec3 { @beads[0].at }
 pub fn Rope.partner_hand(self) -> Vec3 { @beads[links].at }
 pub fn Rope.points(self) -> List<Vec3> { @beads.map(bead => bead.at) }
+pub fn Rope.top_speed(self) -> F64 { @beads.map(bead => bead.velocity.length()).max() else 0.0 }
 
 fn Rope.resting_place(self, x: F64) -> Vec3 { Vec3 { x, y: hand_height, z: @lane } }
 
