@@ -82,6 +82,17 @@ h1 span {
   animation: land 0.25s ease-out;
 }
 
+.best { display: block }
+
+.toasts { --toasts-inset: 7.5rem 1rem auto auto }
+
+.toast {
+  border: 3px solid #8a5a3c;
+  background: #21403c;
+  color: #ffd36b;
+  font-weight: 600;
+}
+
 @keyframes land {
   from { transform: translateY(-0.1em) scale(1.15); color: var(--amber) }
 }
@@ -202,8 +213,11 @@ h1 span {
     padding-inline: 1rem;
   }
 
-  .bar button { padding-inline: 0.6rem }
-  .demo { min-width: 0 }
+  .bar .segmented,
+  .actions { flex: 1 1 auto }
+
+  .bar .segmented button,
+  .demo { flex: 1 }
 }
 
 @media (hover: none) {

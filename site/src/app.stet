@@ -1,5 +1,7 @@
 // The page: the yard with its count, and a bar of controls below.
 import icons { Icon }
+import widgets/toasts
+import ./chalkboard { ChalkboardButton }
 import ./gauge { Gauge }
 import ./play
 import ./rhyme { place_after }
@@ -25,8 +27,9 @@ view Page() {
     <div class="bar">
       <RopeChoice/>
       <Gauge/>
-      <div class="actions"><SoundButton/><DemoButton/></div>
+      <div class="actions"><ChalkboardButton/><SoundButton/><DemoButton/></div>
     </div>
+    <toasts.ToastList/>
   </main>
 }
 
@@ -37,6 +40,9 @@ view Score() {
     <span>
       if play.count == 1 { "jump" } else { "jumps" }
     </span>
+    <small class="best">
+      if play.is_demo { "Demonstration" } else { "Your best: {chalkboard.best(play.rope_kind)}" }
+    </small>
   </div>
 }
 

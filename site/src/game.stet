@@ -2,11 +2,18 @@
 import ./controls/controls { Controls }
 import ./cues { Cue, Listener }
 import ./effects { Effects }
+import ./physics/shape { Shape }
+import ./physics/vector { Vec2 }
 import ./physics/yard { Yard, tick_seconds }
 import ./rope_kind { RopeKind }
 
 // A hidden tab gets no frames, so a long gap counts as a short one.
 const longest_frame = 0.1
+
+// A shape that lasts for this many seconds was made, and not just passed through.
+fn shortest_hold(shape: Shape) -> F64 {
+  if shape == :tangle { 0.8 } else { 2.5 }
+}
 
 pub type Game {
   // These two hold from a game's start to its finish, so that unlike counts never mix.
@@ -15,6 +22,8 @@ pub type Game {
   pub readonly yard: Yard,
   pub readonly effects: Effects = Effects(),
   pub readonly seconds: F64 = 0.0,
+  pub readonly best_count: Int = 0,
+  shape_age: F64 = 0.0,
   listener: Listener = Listener(),
   unspent_seconds: F64 = 0.0,
 }
@@ -25,6 +34,11 @@ pub fn Game.new(rope_kind: RopeKind, is_demo: Bool) -> Game {
 
 pub fn Game.count(self) -> Int { @yard.skipping.tally.count }
 
+pub fn Game.held_shape(self) -> Shape? {
+  if @shape_age >= shortest_hold(@yard.shape()) { @yard.shape() } else { none }
+}
+
+// Plays on for the length of a frame, and returns what there was to hear.
 pub fn Game.advance(
   edit self,
   edit controls: Controls,
@@ -35,12 +49,19 @@ pub fn Game.advance(
   @unspent_seconds += seconds.clamp(0.0, longest_frame)
   while @unspent_seconds >= tick_seconds {
     @unspent_seconds -= tick_seconds
-    @seconds += tick_seconds
     aim = controls.next_aim(if @is_demo { demo_tempo } else { none }, tick_seconds)
-    slaps = @yard.tick(aim)
-    @effects.tick(@yard, slaps)
-    cues.extend(@listener.hear(@yard.skipping, slaps, tick_seconds))
+    cues.extend(@tick(aim))
   }
 
   cues
+}
+
+fn Game.tick(edit self, aim: Vec2) -> List<Cue> {
+  shape_before = @yard.shape()
+  slaps = @yard.tick(aim)
+  @seconds += tick_seconds
+  @shape_age = if @yard.shape() == shape_before { @shape_age + tick_seconds } else { 0.0 }
+  @best_count = max(@best_count, @count())
+  @effects.tick(@yard, slaps)
+  @listener.hear(@yard.skipping, slaps, tick_seconds)
 }

@@ -1,3 +1,6 @@
+import math { tau }
+import ./physics/turning { scribble }
+
 fn Game.play(edit self, edit controls: Controls, tempo: F64, frames: Int, rate: F64) -> List<Cue> {
   var cues = List<Cue>()
   for _ in 0..frames { cues.extend(@advance(edit controls, tempo, 1.0 / rate)) }
@@ -37,4 +40,46 @@ test "the game goes the same way on a slow screen and a fast one" {
   slow_cues = slow.play(edit slow_controls, 1.1, 30 * 8, 30.0)
   fast_cues = fast.play(edit fast_controls, 1.1, 144 * 8, 144.0)
   expect slow_cues == fast_cues and slow.count() == fast.count() and slow.count() > 0
+}
+
+// The shapes that heavy rope holds while the pointer follows `path`, a function of time.
+fn shapes_held(seconds: Int, path: fn(F64) -> Vec2) -> Set<Shape> {
+  var game = Game(:heavy, false), controls = Controls(), held = Set<Shape>()
+  for frame in 0..60 * seconds {
+    controls.circling.move_to(path(F64(frame) / 60.0) * 90.0)
+    _ = game.advance(edit controls, 0.0, 1.0 / 60.0)
+    if game.held_shape() is some(shape) { held.add(shape) }
+  }
+
+  held
+}
+
+test "the chalkboard's advice makes each smooth shape" {
+  (tempo, shape) = each((1.0, Shape.arch), (2.2, Shape.double_loop), (3.0, Shape.triple_loop))
+  expect shapes_held(10, time => Vec2.at_angle(tau * tempo * time)).has(shape)
+}
+
+// About one reversal in three hooks the ropes, depending on where in the turn it comes. So each one
+// here comes a little later than the last, as a person's would, and there are about twenty.
+test "changing direction again and again makes a tangle" {
+  (tempo, first_wait) = (each(0.7, 0.9, 1.1, 1.3), each(0.9, 1.3, 1.7))
+  held = shapes_held(60, time => {
+    var left = time, wait = first_wait, direction = 1.0, turns = 0.0
+    while left > 0.0 {
+      turns += direction * tempo * min(left, wait)
+      left -= wait
+      wait += 0.13
+      direction = -direction
+    }
+
+    Vec2.at_angle(tau * turns)
+  })
+
+  expect held.has(:tangle)
+}
+
+test "a scribble never passes for a smooth shape" {
+  pace = each(0.7, 1.0, 1.3)
+  held = shapes_held(20, time => scribble(pace * time))
+  expect not held.has(:arch) and not held.has(:double_loop) and not held.has(:triple_loop)
 }

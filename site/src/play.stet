@@ -1,4 +1,5 @@
 // The page's state, and everything that the player can do to it.
+import ./chalkboard
 import ./controls/controls { Controls }
 import ./game { Game }
 import ./physics/vector { Vec2 }
@@ -26,6 +27,7 @@ pub live is_idle = @tempo < 0.4 and not @game.yard.skipping.jumper.doing.is_in_p
 pub fn advance(seconds: F64) {
   cues = @game.advance(edit @input, F64(@demo_tenths) / 10.0, seconds)
   sound.perform(cues, @game.yard.first.top_speed(), @game.yard.material().weight)
+  chalkboard.chalk_up(@game)
 }
 
 pub fn set_demo(is_wanted: Bool) {

@@ -1,0 +1,54 @@
+import test_tabs { BrowserTab, css, wait }
+import ./playing { count_on, open_page, tap_keys }
+
+with test_tabs
+
+fn best_on(tab: BrowserTab) -> List<Text> { tab.texts(css(".best")) }
+
+test "a demonstration sets no records" {
+  tab = open_page()
+  wait(7s)
+  expect count_on(tab) > 0 and best_on(tab) == ["Demonstration"]
+  tab.click("Take the ropes")
+  wait(1s)
+  expect best_on(tab) == ["Your best: 0"] and tab.texts(css(".done-count")) == ["0/6"]
+}
+
+test "a touch resets the count but not the best, which is kept for that rope after a reload" {
+  tab = open_page()
+  tap_keys(tab, 450ms, 20)
+  reached = count_on(tab)
+  expect reached > 5 and best_on(tab) == ["Your best: {reached}"]
+
+  // A sudden rush may give her one more jump before it trips her.
+  tap_keys(tab, 130ms, 12)
+  expect count_on(tab) == 0
+  best = if best_on(tab) == ["Your best: {reached}"] { reached } else { reached + 1 }
+
+  tab.reload()
+  tab.click("Take the ropes")
+  expect best_on(tab) == ["Your best: {best}"]
+  tab.click("Light cord")
+  expect best_on(tab) == ["Your best: 0"]
+  tab.click("Chalkboard")
+  expect tab.texts(css(".bests")) == ["Your best is {best} with heavy rope, and 0 with light cord."]
+}
+
+test "a shape is chalked up once, even if the browser can't save it" {
+  tab = open_page()
+  tab.set_storage_full(each(false, true))
+  tap_keys(tab, 500ms, 9)
+  expect tab.count(css(".toast"), showing: "Chalked up: a smooth arch") == 1
+  tab.click("Chalkboard")
+  expect tab.texts(css(".done strong")) == ["A smooth arch"]
+  tab.click("Back to the ropes")
+  expect tab.count(css("dialog")) == 0 and tab.texts(css(".done-count")) == ["1/6"]
+}
+
+test "saved records that can't be read don't stop the game" {
+  tab = open_page()
+  tab.store(:local, "records", "not a record")
+  tab.reload()
+  tab.click("Take the ropes")
+  expect best_on(tab) == ["Your best: 0"]
+}

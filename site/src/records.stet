@@ -1,0 +1,75 @@
+// What the player has managed with their own hand, which is kept between visits.
+import json { Json }
+import ./game { Game }
+import ./physics/shape { Shape }
+import ./rhyme { rhyme_length }
+import ./rope_kind { RopeKind }
+
+pub table Feat | label: Str        | how: Str {
+  arch         | "A smooth arch"   | "Circle about once a second."
+  double_loop  | "A double loop"   | "Hurry, to a little over two turns a second."
+  triple_loop  | "A triple loop"   | "Hurry even more. Heavy rope breaks sooner."
+  tangle       | "A wild tangle"   | "Swing the heavy rope, and keep changing direction."
+  whole_rhyme  | "The whole rhyme" | "That's 24 jumps without a touch."
+  hundred      | "A hundred jumps" | "If she hops out untouched, she keeps her count."
+}
+
+expect rhyme_length == 24
+
+// `shape` is one that the ropes have held for a moment, and `best` is the game's highest count.
+pub data Showing { rope_kind: RopeKind, best: Int, shape: Shape? }
+
+// A demonstration isn't the player's doing, so it has nothing to show.
+pub fn showing_of(game: Game) -> Showing? {
+  claim (result is none) == game.is_demo
+
+  if game.is_demo { return none }
+  Showing { rope_kind: game.rope_kind, best: game.best_count, shape: game.held_shape() }
+}
+
+fn Showing.achieves(self, feat: Feat) -> Bool {
+  match feat {
+    :arch => @shape == :arch
+    :double_loop => @shape == :double_loop
+    :triple_loop => @shape == :triple_loop
+    :tangle => @shape == :tangle
+    :whole_rhyme => @best >= rhyme_length
+    :hundred => @best >= 100
+  }
+}
+
+pub data Records { heavy_best: Int = 0, light_best: Int = 0, feats: List<Feat> = [] }
+pub Records is Json
+pub Feat is Json
+
+pub fn Records.best(self, kind: RopeKind) -> Int {
+  if kind == :heavy { @heavy_best } else { @light_best }
+}
+
+pub fn Records.new_feats(self, showing: Showing) -> List<Feat> {
+  Feat.all.filter(feat => showing.achieves(feat) and not @feats.has(feat))
+}
+
+pub fn Records.is_beaten_by(self, showing: Showing) -> Bool {
+  showing.best > @best(showing.rope_kind) or not @new_feats(showing).is_empty()
+}
+
+pub fn Records.add(edit self, showing: Showing) {
+  // A record is never lowered or lost, and one rope's count isn't credited to the other.
+  claim every kind: RopeKind {
+    @best(kind)
+      == if kind == showing.rope_kind {
+        max(old @best(kind), showing.best)
+      } else {
+        old @best(kind)
+      }
+  }
+
+  claim every feat in old @feats { @feats.has(feat) }
+
+  @feats.extend(@new_feats(showing))
+  match showing.rope_kind {
+    :heavy => @heavy_best = max(@heavy_best, showing.best)
+    :light => @light_best = max(@light_best, showing.best)
+  }
+}
