@@ -21,7 +21,7 @@ main {
   display: flex;
   flex-direction: column;
   height: 100dvh;
-  min-height: 20rem;
+  min-height: 16rem;
   background: var(--night);
   color: var(--chalk);
 }
@@ -164,7 +164,7 @@ h1 span {
 
 .bar {
   display: flex;
-  gap: 0.75rem 2.5rem;
+  gap: 2vw;
   align-items: center;
   justify-content: space-between;
   padding: 0.6rem 1.5rem 1.15rem;
@@ -197,10 +197,18 @@ h1 span {
   color: #2d1c00;
 }
 
-@media (max-width: 50rem) {
+/* On a narrow screen the rhyme goes below the title, and the controls go in rows. */
+@media (max-width: 54rem) and (min-height: 30.01rem) {
   h1 { left: 1rem }
   .score { right: 1rem }
-  .rhyme { top: 9.5rem }
+
+  .rhyme {
+    top: 5.2rem;
+    padding: 0.2rem 0.8rem;
+    border-radius: 1rem;
+    background: rgb(29 23 51 / 0.6);
+    font-size: clamp(0.95rem, 4vw, 1.5rem);
+  }
 
   .hint {
     bottom: 0.6rem;
@@ -209,8 +217,14 @@ h1 span {
 
   .bar {
     flex-wrap: wrap;
-    gap: 0.9rem 0.5rem;
-    padding-inline: 1rem;
+    gap: 1rem 0.5rem;
+    padding: 0.6rem 1rem 0.8rem;
+  }
+
+  .bar > .gauge {
+    order: -1;
+    flex-basis: 100%;
+    max-width: none;
   }
 
   .bar .segmented,
@@ -218,6 +232,51 @@ h1 span {
 
   .bar .segmented button,
   .demo { flex: 1 }
+}
+
+/* A phone on its side has no height to spare, so everything keeps to the edges. */
+@media (max-height: 30rem) {
+  h1 {
+    top: 0.4rem;
+    left: 0.75rem;
+    font-size: 0.75rem;
+  }
+
+  .score {
+    top: 0.2rem;
+    right: 0.75rem;
+    line-height: 1;
+  }
+
+  .count { font-size: 1.7rem }
+  .rhyme { top: 0.3rem }
+
+  .hint {
+    right: 0.5rem;
+    bottom: 0.4rem;
+    left: auto;
+    gap: 0.6rem;
+    max-width: 10rem;
+    padding: 0.5rem 0.7rem;
+    border-radius: 1rem;
+    font-size: 0.75rem;
+    transform: none;
+  }
+
+  .hint .keys { display: none }
+
+  .bar {
+    gap: 0.6rem;
+    padding: 0.25rem 0.6rem 1rem;
+    font-size: 0.75rem;
+  }
+
+  .bar button {
+    padding-inline: 0.45rem;
+    font-size: 0.75rem;
+  }
+
+  .demo { min-width: 7.6rem }
 }
 
 @media (hover: none) {

@@ -100,3 +100,17 @@ test "sound starts off, and turning it on or off doesn't disturb the game" {
   tab.click("Sound")
   expect tab.attribute("Sound", "aria-pressed") == "false" and count_on(tab) > 0
 }
+
+test "the controls fit on a small screen, and the words don't cover each other" {
+  (width, height) = each((360, 640), (667, 375), (880, 700))
+  tab = open_page()
+  tab.resize(width, height)
+  wait(7s)
+  expect not tab.overflows_horizontally(css("html, .bar, .reading"))
+  boxes = tab.bounding_boxes(css("h1, .score, .rhyme, .hint, .gauge, .segmented, .actions"))
+  expect boxes.size == 7
+  for i, box in boxes {
+    expect box.x >= 0.0 and box.x + box.width <= F64(width) and box.y + box.height <= F64(height)
+    expect not boxes[..i].any(other => other.overlaps(box))
+  }
+}

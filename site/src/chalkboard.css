@@ -7,6 +7,7 @@
 
 h2 {
   margin: 0 0 1rem;
+  outline: none;
   font: italic 700 1.6rem Georgia, "Times New Roman", serif;
 }
 

@@ -39,7 +39,8 @@ pub view ChalkboardButton() {
 }
 
 view Chalkboard() {
-  <h2>"Things to try"</h2>
+  // The focus starts here, so that a small screen doesn't scroll down to the button.
+  <h2 tabindex="-1" autofocus>"Things to try"</h2>
   <p>
     "Draw circles anywhere in the yard, or tap ← and → to a beat. Your other hand mirrors you, and "
     "your partner follows the pull. The jumper waits for three steady turns and a clear gap."

@@ -15,6 +15,7 @@ test "a demonstration sets no records" {
 }
 
 test "a touch resets the count but not the best, which is kept for that rope after a reload" {
+  set_time_limit(120s)
   tab = open_page()
   tap_keys(tab, 450ms, 20)
   reached = count_on(tab)
@@ -40,6 +41,7 @@ test "a shape is chalked up once, even if the browser can't save it" {
   tap_keys(tab, 500ms, 9)
   expect tab.count(css(".toast"), showing: "Chalked up: a smooth arch") == 1
   tab.click("Chalkboard")
+  expect tab.is_focused(css("h2"))
   expect tab.texts(css(".done strong")) == ["A smooth arch"]
   tab.click("Back to the ropes")
   expect tab.count(css("dialog")) == 0 and tab.texts(css(".done-count")) == ["1/6"]

@@ -1,5 +1,6 @@
 .gauge {
   flex: 1 1 22rem;
+  min-width: 0;
   max-width: 40rem;
 }
 
@@ -8,15 +9,17 @@
   justify-content: space-between;
   align-items: baseline;
   margin: 0 0 0.4rem;
+  white-space: nowrap;
 }
 
 .tempo {
   color: var(--soft-chalk);
-  font-size: 0.875rem;
+  font-size: 0.875em;
   font-variant-numeric: tabular-nums;
 }
 
 .track {
+  container-type: inline-size;
   position: relative;
   display: flex;
   height: 1.5rem;
@@ -24,7 +27,7 @@
 
 .zone {
   overflow: hidden;
-  font-size: 0.75rem;
+  font-size: min(0.75rem, 4.2cqw);
   font-weight: 600;
   line-height: 1.5rem;
   text-align: center;
@@ -85,12 +88,4 @@ input::-moz-range-thumb {
   border-radius: 50%;
   background: white;
   transform: translateY(0.6rem);
-}
-
-@media (max-width: 50rem) {
-  .gauge {
-    order: -1;
-    flex-basis: 100%;
-    max-width: none;
-  }
 }
