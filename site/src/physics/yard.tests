@@ -1,6 +1,8 @@
+import random
 import ./material { heavy_rope, light_cord }
 import ./rope { hand_height, links }
 import ./turning { Player, ticks_in }
+import ./vector { Vec3 }
 
 // How far above and below its middle each bead of the first rope goes, at a steady tempo.
 fn bellies(material: Material, tempo: F64) -> List<F64> {
@@ -98,4 +100,51 @@ test "the jumper stays out of two or three loops" {
     player.tick(tempo)
     expect not player.yard.skipping.jumper.doing.is_in_play()
   }
+}
+
+test "she gets into an arch at either end of the pace that the gauge promises" {
+  material = each(heavy_rope, light_cord)
+  var player = Player(material)
+  player.turn(each(0.61, material.two_loops - 0.01), 15.0)
+  expect player.count() > 4
+}
+
+// Points a centimeter or so apart, all along both ropes.
+fn fine_points(yard: Yard) -> List<Vec3> {
+  [yard.first, yard.second].flat_map(rope => {
+    List.filled_by(
+      links * 16,
+      i => rope.beads[i / 16].at.toward(rope.beads[i / 16 + 1].at, F64(i % 16) / 16.0),
+    )
+  })
+}
+
+// This looks at the ropes themselves, and not at the outlines that the rules are given.
+test "under an unsteady hand, a rope inside the jumper means zero, and a jump means a rope was under her" {
+  set_time_limit(120s)
+  var player = Player(each(heavy_rope, light_cord)), rng = random.new(each(1, 2))
+  var wander = 0.0, touches = 0, jumps = 0, was_under = false
+  for _ in 0..ticks_in(90.0) {
+    wander += 0.024 * rng.normal() - wander / 60.0
+    before = player.count()
+    player.tick(1.2 * (1.0 + wander))
+    jumper = player.yard.skipping.jumper
+    (z, soles) = (F64(jumper.across) / 1000.0, F64(jumper.lift) / 1000.0)
+    level =
+      fine_points(player.yard).filter(point => point.x.abs() < 0.15 and (point.z - z).abs() < 0.15)
+    if level.any(point => soles <= point.y <= 1.2) {
+      expect player.count() == 0
+      touches += 1
+    }
+
+    if player.count() > before {
+      expect was_under and player.count() == before + 1
+      jumps += 1
+      was_under = false
+    }
+
+    was_under = jumper.lift > 0 and (was_under or level.any(point => point.y < soles))
+  }
+
+  expect touches > 0 and jumps > 10
 }

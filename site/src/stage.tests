@@ -1,0 +1,108 @@
+import test_tabs { BrowserTab, TestColor, becomes_true, css, open_blank_tab, wait }
+import ./physics/vector { Vec3 }
+import ./playing { count_on, open_page, tap_keys, yard }
+
+with test_tabs
+
+// The color that's drawn at a place in the yard.
+fn color_of(tab: BrowserTab, place: Vec3) -> TestColor {
+  box = tab.bounding_box(yard)
+  point = Camera(box.width, box.height).project(place)
+  tab.color_at(yard, point.x, point.y)
+}
+
+// The jumper's top is the only thing that's this pink.
+fn is_jumper_at(tab: BrowserTab, z: F64) -> Bool {
+  [0.6, 0.7, 0.8, 0.9].any(
+    y => color_of(tab, Vec3 { y, z }) == TestColor { r: 255, g: 93, b: 143, a: 255 }
+  )
+}
+
+// Whether a rope is drawn within a finger's width of this height, halfway along.
+fn is_rope_at(tab: BrowserTab, y: F64, z: F64, matches: fn(TestColor) -> Bool) -> Bool {
+  any x in -1..=1 {
+    any up in -4..=4 {
+      matches(color_of(tab, Vec3 { x: F64(x) * 0.02, y: y + F64(up) * 0.01, z }))
+    }
+  }
+}
+
+fn is_amber(color: TestColor) -> Bool { color == TestColor { r: 255, g: 176, b: 46, a: 255 } }
+fn is_blue(color: TestColor) -> Bool { color == TestColor { r: 47, g: 214, b: 207, a: 255 } }
+
+test "at rest, the ropes lie side by side on the ground and the jumper waits beyond them" {
+  set_time_limit(120s)
+  tab = open_page()
+  tab.click("Take the ropes")
+  wait(3s)
+  expect is_rope_at(tab, 0.02, -0.16, is_amber) and is_rope_at(tab, 0.02, 0.16, is_blue)
+  expect is_jumper_at(tab, 1.85) and not is_jumper_at(tab, 0.0)
+}
+
+test "she's drawn in the middle while she jumps, and back at the side after a trip" {
+  set_time_limit(120s)
+  tab = open_page()
+  tap_keys(tab, 450ms, 16)
+  expect count_on(tab) > 0 and is_jumper_at(tab, 0.0) and not is_jumper_at(tab, 1.85)
+  tap_keys(tab, 130ms, 8)
+  expect count_on(tab) == 0 and tab.texts(css(".remark")) == ["Oops!"]
+  wait(5s)
+  expect not is_jumper_at(tab, 0.0) and (is_jumper_at(tab, 1.85) or is_jumper_at(tab, -1.85))
+}
+
+// Slides a finger round a square, at a turn a second.
+fn finger_turns(tab: BrowserTab, finger: Int) {
+  for _ in 0..2 {
+    for (x, y) in [(760.0, 240.0), (760.0, 360.0), (640.0, 360.0), (640.0, 240.0)] {
+      tab.finger_move(yard, x, y, finger: finger)
+      wait(250ms)
+    }
+  }
+}
+
+fn is_at_rest(tab: BrowserTab) -> Bool { tab.texts(css(".tempo")) == ["0.0 turns a second"] }
+
+test "a second finger is ignored, and lifting it doesn't let go of the first" {
+  set_time_limit(180s)
+  tab = open_page()
+  tab.finger_down(yard, 640.0, 240.0)
+  expect tab.is_visible("Show me")
+  tab.finger_down(yard, 640.0, 260.0, finger: 2)
+  finger_turns(tab, 2)
+  expect is_at_rest(tab)
+  tab.finger_up(finger: 2)
+  finger_turns(tab, 1)
+  expect not is_at_rest(tab)
+}
+
+test "an interrupted touch lets the ropes fall, and the next touch picks them up" {
+  set_time_limit(180s)
+  tab = open_page()
+  tab.finger_down(yard, 640.0, 240.0)
+  finger_turns(tab, 1)
+  tab.cancel_touch()
+  expect not is_at_rest(tab) and becomes_true(5s, () => is_at_rest(tab))
+  tab.finger_down(yard, 640.0, 240.0, finger: 2)
+  finger_turns(tab, 2)
+  expect not is_at_rest(tab)
+}
+
+test "a key that's held down is only one tap" {
+  tab = open_page()
+  tab.key_down("left")
+  for _ in 0..20 {
+    wait(250ms)
+    tab.key_repeat("left")
+  }
+
+  expect is_at_rest(tab)
+}
+
+test "the page survives being used at random" {
+  set_time_limit(180s)
+  tab = open_blank_tab()
+  tab.resize(700, 500)
+  tab.visit("/")
+  tab.set_frame_rate(4)
+  tab.run_random_steps(30)
+}
