@@ -28,21 +28,17 @@ pub spec fn leaves_a_gap(rope: Memory, entry: Entry) -> Bool {
 }
 
 // A gap is no use unless she can jump what follows it, so her leap has to clear one of the ropes.
-pub fn leaps_over(rope: Memory, entry: Entry) -> Bool {
-  period = rope.turns.last() else return false
-  for tick in entry.takeoff()..entry.landing() {
-    place = rope.replay(period, tick) else return false
-    if sight(place, entry.body(tick)) == :beneath { return true }
+spec fn passes_under_her(rope: Memory, entry: Entry) -> Bool {
+  rope.turns.last() is some(period) and any tick in entry.takeoff()..entry.landing() {
+    rope.replay(period, tick) is some(place) and sight(place, entry.body(tick)) == :beneath
   }
-
-  false
 }
 
 pub spec fn is_clear_gap(first: Memory, second: Memory, entry: Entry) -> Bool {
   leaves_a_gap(first, entry)
     and leaves_a_gap(second, entry)
     and entry.turn == first.turns[2]
-    and (leaps_over(first, entry) or leaps_over(second, entry))
+    and (passes_under_her(first, entry) or passes_under_her(second, entry))
 }
 
 // The way in from this side, if she predicts that starting now is safe.
@@ -83,4 +79,16 @@ fn has_room(rope: Memory, period: Int, tick: Int, body: Outline) -> Bool {
   }
 
   true
+}
+
+fn leaps_over(rope: Memory, entry: Entry) -> Bool {
+  claim result == passes_under_her(rope, entry)
+
+  period = rope.turns.last() else return false
+  for tick in entry.takeoff()..entry.landing() {
+    place = rope.replay(period, tick) else return false
+    if sight(place, entry.body(tick)) == :beneath { return true }
+  }
+
+  false
 }

@@ -11,6 +11,9 @@ pub const waiting_distance = 1850
 
 // She tucks up her knees, so her head rises half as far as her feet do.
 pub fn body_at(across: Int, lift: Size) -> Outline {
+  claim result.low == lift and result.high >= height
+  claim result.near == across - half_width and result.far == across + half_width
+
   Outline {
     near: across - half_width,
     far: across + half_width,

@@ -23,6 +23,16 @@ pub spec fn Outline.covers(self, across: Int, up: Int) -> Bool {
 
 // Whether there's more than `margin` of open air between the two.
 pub fn Outline.is_clear_of(self, other: Outline, margin: Int) -> Bool {
+  claim every across: Int {
+    every up: Int {
+      every step_across in -margin..=margin {
+        every step_up in -margin..=margin {
+          not (result and @covers(across, up) and other.covers(across + step_across, up + step_up))
+        }
+      }
+    }
+  }
+
   @far + margin < other.near
     or other.far + margin < @near
     or @high + margin < other.low
