@@ -37,6 +37,11 @@ test "circling the mouse takes over from the demonstration, and brings the jumpe
   before = count_on(tab)
   circle(tab, 1.0, 2)
   expect before > 0 and count_on(tab) == before + 4
+
+  // The circles that came before mustn't take over from a new demonstration.
+  tab.click("Show me")
+  tab.point_at(yard, 770.0, 300.0)
+  expect tab.is_visible("Take the ropes")
 }
 
 test "each tap of an arrow key is a jump, once she's in" {

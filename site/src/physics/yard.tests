@@ -1,7 +1,7 @@
 import random
 import ./material { heavy_rope, light_cord }
 import ./rope { hand_height, links }
-import ./turning { Player, ticks_in }
+import ./turning { Player, scribble, ticks_in }
 import ./vector { Vec3 }
 
 // How far above and below its middle each bead of the first rope goes, at a steady tempo.
@@ -147,4 +147,19 @@ test "under an unsteady hand, a rope inside the jumper means zero, and a jump me
   }
 
   expect touches > 0 and jumps > 10
+}
+
+test "the rules are told of all the rope that's level with any part of the jumper" {
+  var yard = Yard(heavy_rope)
+  for tick in 0..ticks_in(4.0) {
+    _ = yard.tick(scribble(F64(tick) * tick_seconds))
+    outlines = [yard.skipping.first.outlines.last(), yard.skipping.second.outlines.last()]
+    for point in fine_points(yard).filter(point => point.x.abs() <= 0.15) {
+      expect outlines.any(
+        outline => outline is some(told)
+          and F64(told.near) < point.z * 1000.0 < F64(told.far)
+          and F64(told.low) < point.y * 1000.0 < F64(told.high)
+      )
+    }
+  }
 }
