@@ -1,6 +1,7 @@
 // The page: the yard with its count, and a bar of controls below.
 import icons { Icon }
 import widgets/toasts
+import widgets/tooltips
 import ./chalkboard { ChalkboardButton }
 import ./gauge { Gauge }
 import ./play
@@ -30,6 +31,7 @@ view Page() {
       <div class="actions"><ChalkboardButton/><SoundButton/><DemoButton/></div>
     </div>
     <toasts.ToastList/>
+    <tooltips.Tooltips/>
   </main>
 }
 
@@ -88,7 +90,7 @@ view SoundButton() {
   <button
     class="icon"
     aria-label="Sound"
-    title="Sound"
+    data-tip="Sound"
     aria-pressed={sound.is_on}
     on.click={sound.toggle()}
   >

@@ -119,3 +119,10 @@ test "the controls fit on a small screen, and the words don't cover each other" 
     expect not boxes[..i].any(other => other.overlaps(box))
   }
 }
+
+test "the buttons that have only an icon explain themselves" {
+  tab = open_page()
+  tab.hover("Chalkboard")
+  wait(1s)
+  expect tab.texts(role(:tooltip)) == ["Things to try, and how to play"]
+}

@@ -26,7 +26,11 @@ pub view ChalkboardButton() {
   var is_open = false
   live done = Feat.all.count(feat => @saved.value.feats.has(feat))
 
-  <button aria-label="Chalkboard" title="Things to try, and how to play" on.click={@is_open = true}>
+  <button
+    aria-label="Chalkboard"
+    data-tip="Things to try, and how to play"
+    on.click={@is_open = true}
+  >
     <Icon name={icons.list_checks}/>
     <span class="done-count">"{@done}/{Feat.all.size}"</span>
   </button>

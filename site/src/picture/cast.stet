@@ -23,7 +23,7 @@ const partner_outfit = Outfit {
   shoes: "#fff3e0",
 }
 
-pub const jumper_outfit = Outfit {
+const jumper_outfit = Outfit {
   size: 1.0,
   top: "#ff5d8f",
   stripe: "#ffd9e4",
