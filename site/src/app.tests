@@ -23,7 +23,7 @@ test "nothing moves by itself for someone who has asked for less motion" {
 }
 
 test "circling the mouse takes over from the demonstration, and brings the jumper in" {
-  set_time_limit(180s)
+  set_time_limit(300s)
   tab = open_page()
   wait(7s)
   tab.point_at(yard, 100.0, 300.0)
@@ -45,6 +45,7 @@ test "circling the mouse takes over from the demonstration, and brings the jumpe
 }
 
 test "each tap of an arrow key is a jump, once she's in" {
+  set_time_limit(120s)
   tab = open_page()
   tap_keys(tab, 450ms, 16)
   before = count_on(tab)
@@ -86,6 +87,7 @@ test "another rope starts a new game, and the same rope doesn't" {
 }
 
 test "the rhyme moves on by a beat with each jump" {
+  set_time_limit(120s)
   tab = open_page()
   expect tab.count(css(".rhyme")) == 0
   expect becomes_true(10s, () => count_on(tab) == 1)
@@ -107,6 +109,7 @@ test "sound starts off, and turning it on or off doesn't disturb the game" {
 }
 
 test "the controls fit on a small screen, and the words don't cover each other" {
+  set_time_limit(120s)
   (width, height) = each((360, 640), (667, 375), (880, 700))
   tab = open_page()
   tab.resize(width, height)

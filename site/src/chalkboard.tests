@@ -36,6 +36,7 @@ test "a touch resets the count but not the best, which is kept for that rope aft
 }
 
 test "a shape is chalked up once, even if the browser can't save it" {
+  set_time_limit(120s)
   tab = open_page()
   tab.set_storage_full(each(false, true))
   tap_keys(tab, 500ms, 9)

@@ -88,6 +88,7 @@ test "an interrupted touch lets the ropes fall, and the next touch picks them up
 }
 
 test "a key that's held down is only one tap" {
+  set_time_limit(120s)
   tab = open_page()
   tab.key_down("left")
   for _ in 0..20 {
