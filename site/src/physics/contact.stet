@@ -13,7 +13,7 @@ const grip = 0.25
 // Links further apart than this along their ropes can't meet.
 const link_range = 3
 
-// The jumper stops a rope a little way inside her outline, so any rope that she stops is a touch.
+// The jumper stops a rope a little way inside her outline.
 const body_radius = 0.13
 
 data Segment { start: Vec3, end: Vec3 }
@@ -77,7 +77,10 @@ fn separate(edit first: Rope, i: Int, edit second: Rope, j: Int) {
   move_link(edit second, j, on_b, -move)
 }
 
-pub fn keep_out_of_jumper(edit rope: Rope, body: Outline) {
+// Returns true if the rope hit her.
+pub fn keep_out_of_jumper(edit rope: Rope, body: Outline) -> Bool {
+  claim result or identical(rope, old rope)
+
   z = F64(body.near + body.far) / 2000.0
 
   // While she's standing there's no room for a rope to slip under her.
@@ -87,11 +90,15 @@ pub fn keep_out_of_jumper(edit rope: Rope, body: Outline) {
     end: Vec3 { y: F64(body.high) / 1000.0 - body_radius, z },
   }
 
+  var has_hit = false
   for i in 1..links - 1 {
     if rope.beads[i].at.x.abs() > 0.35 { continue }
     link = link_of(rope, i)
     (on_link, on_spine) = closest_shares(link, spine)
     push = push_out(link.at(on_link) - spine.at(on_spine), body_radius) else continue
     move_link(edit rope, i, on_link, push)
+    has_hit = true
   }
+
+  has_hit
 }

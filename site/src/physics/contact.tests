@@ -26,8 +26,9 @@ test "a rope that the jumper stops is a touch, before and after" (across: Across
   body = body_at(across, lift)
   half_depth = F64(half_width) / 1000.0
   before = copy rope
-  keep_out_of_jumper(edit rope, body)
-  if rope != before {
+  has_hit = keep_out_of_jumper(edit rope, body)
+  expect has_hit == (rope != before)
+  if has_hit {
     expect not before.outline(half_depth).is_clear_of(body, 0)
     expect not rope.outline(half_depth).is_clear_of(body, 0)
   }
@@ -35,7 +36,7 @@ test "a rope that the jumper stops is a touch, before and after" (across: Across
 
 test "a rope stops against the jumper's ankles" {
   var rope = Rope(heavy_rope, 0.05)
-  keep_out_of_jumper(edit rope, body_at(0, 0))
+  expect keep_out_of_jumper(edit rope, body_at(0, 0))
   expect rope.beads[links / 2].at.z > 0.12
 }
 

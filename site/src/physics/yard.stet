@@ -32,6 +32,9 @@ pub type Yard {
   pub readonly first: Rope,
   pub readonly second: Rope,
   pub readonly skipping: Skipping = Skipping(),
+
+  // Whether a rope bounced off the jumper at any step of the last tick.
+  pub readonly is_jumper_hit: Bool = false,
   loops: Loops = 1,
   shapes: Shapes = Shapes(),
   seconds_tangled: F64 = 0.0,
@@ -47,6 +50,7 @@ pub fn Yard.shape(self) -> Shape { @shapes.current() }
 // Moves everything on by one tick, with the player's hand making for `aim`.
 pub fn Yard.tick(edit self, aim: Vec2) -> List<Slap> {
   @loops = @material().loops_at(@hand.tempo(), @loops)
+  @is_jumper_hit = false
   var slaps = List<Slap>()
   for _ in 0..steps_per_tick { slaps.extend(@step_ropes(aim)) }
 
@@ -54,7 +58,7 @@ pub fn Yard.tick(edit self, aim: Vec2) -> List<Slap> {
   @seconds_tangled = if @shape() == :tangle { @seconds_tangled + tick_seconds } else { 0.0 }
 
   half_depth = F64(moves.half_width) / 1000.0
-  @skipping.tick(@first.outline(half_depth), @second.outline(half_depth))
+  @skipping.tick(@first.outline(half_depth), @second.outline(half_depth), is_hit: @is_jumper_hit)
   slaps
 }
 
@@ -82,8 +86,8 @@ fn Yard.collide(edit self) {
   // As she walks off she steps over the ropes, and doesn't drag them with her.
   if @skipping.jumper.doing is :walking_off(_) { return }
   body = @skipping.jumper.body()
-  keep_out_of_jumper(edit @first, body)
-  keep_out_of_jumper(edit @second, body)
+  if keep_out_of_jumper(edit @first, body) { @is_jumper_hit = true }
+  if keep_out_of_jumper(edit @second, body) { @is_jumper_hit = true }
 }
 
 fn Yard.swing(self) -> Swing {

@@ -149,6 +149,24 @@ test "under an unsteady hand, a rope inside the jumper means zero, and a jump me
   expect touches > 0 and jumps > 10
 }
 
+// This hand catches her ankles in the very tick that she takes off, so she's already above the rope
+// when the rules look.
+test "a rope that bounces off her between two ticks is a touch" {
+  var player = Player(heavy_rope), rng = random.new(183), wander = 0.0
+  for _ in 0..ticks_in(5.0) {
+    wander += 0.017 * rng.normal() - wander / 60.0
+    player.tick(1.4 * (1.0 + wander))
+    if player.yard.is_jumper_hit { break }
+  }
+
+  (yard, jumper) = (player.yard, player.yard.skipping.jumper)
+  expect yard.is_jumper_hit
+  expect [yard.first, yard.second].all(rope => rope.outline(0.15).is_clear_of(jumper.body(), 0))
+  expect jumper.doing == :tripped
+  player.turn(1.4, 0.3)
+  expect player.count() == 0
+}
+
 test "the rules are told of all the rope that's level with any part of the jumper" {
   var yard = Yard(heavy_rope)
   for tick in 0..ticks_in(4.0) {

@@ -72,6 +72,13 @@ test "a touch anywhere resets the count, and she walks off to wait" {
   expect session.skipping.jumper.doing == :waiting and session.skipping.jumper.lift == 0
 }
 
+test "a rope that has hit her is a touch, wherever it is by now" {
+  var session = under_way(100)
+  expect session.count() > 0
+  session.skipping.tick(out_of_the_way, out_of_the_way, is_hit: true)
+  expect session.count() == 0 and session.skipping.jumper.doing == :tripped
+}
+
 test "she never jumps from place to place, whatever the rhythm" (turns: List<Turn>) {
   var session = under_way(100)
   for turn in turns[..min(turns.size, 6)] {

@@ -42,13 +42,14 @@ fn Crossing.follow(edit self, next: Sighting) -> Bool {
   has_passed
 }
 
-// Both ropes at one instant, and whether the jumper is off the ground.
-pub data Glance { first: Sighting, second: Sighting, is_airborne: Bool }
+// Both ropes at one instant, whether the jumper is off the ground, and whether a rope has hit her
+// since the last glance.
+pub data Glance { first: Sighting, second: Sighting, is_airborne: Bool, is_hit: Bool = false }
 
 pub fn Glance.has_touch(self) -> Bool {
-  claim result == (@first == :touching or @second == :touching)
+  claim result == (@is_hit or @first == :touching or @second == :touching)
 
-  [@first, @second].has(:touching)
+  @is_hit or [@first, @second].has(:touching)
 }
 
 pub type Tally {
