@@ -42,6 +42,78 @@ test "the game goes the same way on a slow screen and a fast one" {
   expect slow_cues == fast_cues and slow.count() == fast.count() and slow.count() > 0
 }
 
+// A game that's played by circling a mouse, at 60 frames a second.
+data Mouse { game: Game, controls: Controls = Controls(), turns: F64 = 0.0 }
+
+fn Mouse.circle(edit self, tempo: F64) {
+  @turns += tempo / 60.0
+  @controls.circling.move_to(Vec2.at_angle(tau * @turns) * 70.0)
+  _ = @game.advance(edit @controls, 0.0, 1.0 / 60.0)
+}
+
+type Ending = got_out | caught | still_in
+
+// She's jumping at one turn a second, and the pace goes to `tempo` over `seconds`. This is how that
+// ends within two seconds more, when it begins at each of the 60 frames of a turn.
+fn endings(kind: RopeKind, tempo: F64, seconds: F64) -> List<Ending> {
+  var mouse = Mouse { game: Game(kind, false) }
+  for _ in 0..600 { mouse.circle(1.0) }
+  var found = List<Ending>()
+  for _ in 0..60 {
+    found.push(ending_of(mouse, tempo, seconds))
+    mouse.circle(1.0)
+  }
+
+  found
+}
+
+fn ending_of(take mouse: Mouse, tempo: F64, seconds: F64) -> Ending {
+  before = mouse.game.count()
+  expect before > 0 and mouse.game.yard.skipping.jumper.doing is :jumping(_)
+  for frame in 0..(60.0 * (seconds + 2.0)).to_int_clamped() {
+    mouse.circle(1.0 + (tempo - 1.0) * min(F64(frame) / 60.0 / seconds, 1.0))
+    doing = mouse.game.yard.skipping.jumper.doing
+    if doing.is_in_play() { continue }
+    expect if doing == :waiting { mouse.game.count() >= before } else { mouse.game.count() == 0 }
+    return if doing == :waiting { :got_out } else { :caught }
+  }
+
+  :still_in
+}
+
+test "she stays in through a slight change of pace" {
+  set_time_limit(120s)
+  found = endings(each(RopeKind.heavy, RopeKind.light), each(0.9, 1.15), 2.0)
+  expect found == List.filled(60, Ending.still_in)
+}
+
+test "she hops out untouched when the ropes wind down or are hurried, and keeps her count" {
+  set_time_limit(120s)
+  (tempo, seconds) = each((0.5, 6.0), (1.4, 1.0), (2.4, 3.0))
+  found = endings(each(RopeKind.heavy, RopeKind.light), tempo, seconds)
+  expect found == List.filled(60, Ending.got_out)
+}
+
+test "she nearly always gets out when the ropes wind down sooner" {
+  set_time_limit(120s)
+  found = endings(each(RopeKind.heavy, RopeKind.light), 0.5, 3.0)
+  expect not found.has(:still_in) and found.count(ending => ending == :got_out) >= 54
+}
+
+// This test and the next hold the limits that README.md warns of. If she gets better, say so there.
+test "a sudden stop or reversal usually catches her, and she never stays in" {
+  set_time_limit(120s)
+  found = endings(each(RopeKind.heavy, RopeKind.light), each(0.0, -1.0), 0.1)
+  expect not found.has(:still_in) and found.count(ending => ending == :caught) > 30
+}
+
+// The rhythm is steady right up to the moment that the arch falls in on her.
+test "creeping up to two loops gives her no warning" {
+  set_time_limit(120s)
+  found = endings(each(RopeKind.heavy, RopeKind.light), 2.4, 14.0)
+  expect found == List.filled(60, Ending.caught)
+}
+
 // The shapes that heavy rope holds while the pointer follows `path`, a function of time.
 fn shapes_held(seconds: Int, path: fn(F64) -> Vec2) -> Set<Shape> {
   var game = Game(:heavy, false), controls = Controls(), held = Set<Shape>()

@@ -1,7 +1,7 @@
 // What the jumper does from one tick to the next: waiting, running in, jumping and getting out.
 import ./gap { find_gap, is_clear_gap }
 import ./memory { Memory, Turn }
-import ./moves { Entry, body_at, glide, hop_ticks, lift_at, run_ticks, waiting_place }
+import ./moves { Entry, body_at, exit_ticks, glide, hop_ticks, lift_at, waiting_place }
 import ./outline { Outline, Side }
 
 // She catches her breath for this many ticks before she looks for another gap.
@@ -86,7 +86,7 @@ pub fn Jumper.step(edit self, first: Memory, second: Memory) {
     :running_in(entry) => @run_in(entry)
     :jumping(turn) => @jump(turn, first, second)
     :looking_for_exit(turn) => @look_for_exit(turn, first, second)
-    :hopping_out(turn) => @leave(0, run_ticks(turn))
+    :hopping_out(turn) => @leave(0, exit_ticks(turn))
     :tripped => @stumble()
     :walking_off(from) => @leave(from, walk_ticks)
   }

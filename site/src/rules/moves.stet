@@ -1,5 +1,5 @@
 // The jumper's size, and the paths that her moves take, in millimeters and ticks.
-import ./memory { Turn }
+import ./memory { Turn, fastest_turn }
 import ./outline { Outline, Side }
 
 pub const half_width = 150
@@ -43,6 +43,9 @@ pub fn lift_at(tick: Int, ticks: Int) -> Size {
 pub fn hop_ticks(turn: Turn) -> Int { min(turn * 34 / 100, 46) }
 
 pub fn run_ticks(turn: Turn) -> Int { turn * 62 / 100 }
+
+// She leaves faster than she came, if she can, since the ropes may be quicker than `turn` by now.
+pub fn exit_ticks(turn: Turn) -> Int { max(turn * 43 / 100, run_ticks(fastest_turn)) }
 
 // A run from her waiting place to the middle, which ends in a leap over the first rope.
 pub data Entry { side: Side, turn: Turn }
