@@ -17,6 +17,28 @@ const beat_height = 330
 // A rope that bounces back over the line this soon hasn't made another turn.
 const bounce_ticks = 20
 
+// Whether the rope crosses the line between the turners, low down, as it goes between these places.
+spec fn sweeps(from: Outline, to: Outline) -> Bool {
+  (from.near + from.far < 0) != (to.near + to.far < 0) and to.high < 330
+}
+
+// The ticks at which a rope that was in these places made its beats.
+spec fn beats_in(seen: [Outline]) -> [Int] {
+  claim every beat in result { 0 < beat < seen.size }
+
+  if seen.size < 2 { return [] }
+  now = seen.size - 1
+  earlier = beats_in(seen[..now])
+  is_bounce = earlier.last() is some(beat) and now - beat <= 20
+  if sweeps(seen[now - 1], seen[now]) and not is_bounce { earlier + [now] } else { earlier }
+}
+
+// How long it is from the last of these beats until `tick`. She only counts up to 410, which also
+// stands for the time before the first beat.
+spec fn wait_after(beats: [Int], tick: Int) -> Int {
+  if beats.last() is some(beat) { min(tick - beat, 410) } else { 410 }
+}
+
 pub type Memory {
   // Where the rope was at each recent tick, and how long its last turns took, oldest first.
   pub readonly outlines: List<Outline> = [],
@@ -25,9 +47,28 @@ pub type Memory {
   // A beat is the moment that the rope sweeps the ground between the turners.
   pub readonly ticks_since_beat: Int = ticks_remembered,
   pub readonly came_from: Side = :far,
-}
 
-pub fn Memory.new() -> Memory { Memory {} }
+  // Where the rope was at every tick since the game began, which only the proofs look at.
+  pub readonly seen: ProofOnly<List<Outline>> = proof_only([]),
+}
+  // She remembers what the rope really did, in order: its last 410 places and its last three turns.
+  claim @outlines == @seen[max(@seen.size - 410, 0)..]
+  claim @turns.size == min(beats_in(@seen).size, 3)
+  claim every i, turn in @turns {
+    beats = beats_in(@seen)
+    last = beats.size - @turns.size + i
+    turn == wait_after(beats[..last], beats[last])
+  }
+  claim @ticks_since_beat == wait_after(beats_in(@seen), @seen.size - 1)
+  claim if beats_in(@seen).last() is some(beat) {
+    (@came_from == :near) == (@seen[beat - 1].near + @seen[beat - 1].far < 0)
+  }
+
+pub fn Memory.new() -> Memory {
+  claim result.seen.is_empty()
+
+  Memory {}
+}
 
 fn side_of(rope: Outline) -> Side {
   if rope.near + rope.far < 0 { :near } else { :far }
@@ -35,6 +76,7 @@ fn side_of(rope: Outline) -> Side {
 
 pub fn Memory.note(edit self, rope: Outline) {
   claim @outlines.last() == some(rope)
+  claim @seen == old @seen + [rope]
 
   previous_side = side_of(@outlines.last() else rope)
   has_swept = side_of(rope) != previous_side and rope.high < beat_height
@@ -48,6 +90,7 @@ pub fn Memory.note(edit self, rope: Outline) {
 
   if @outlines.size >= ticks_remembered { _ = @outlines.remove(0) }
   @outlines.push(rope)
+  @seen = proof_only(@seen + [rope])
 }
 
 // The last three turns were all of a length that she can jump, none took more than `slack` percent
@@ -59,6 +102,20 @@ pub spec fn Memory.is_steady(self, slack: Int) -> Bool {
       every b in @turns { a * 100 <= b * (100 + slack) }
     })
     and @ticks_since_beat * 100 <= @turns[2] * (100 + slack)
+}
+
+// She never trusts a rhythm that she hasn't watched. Its turns are the whole times between the
+// rope's last four beats, and she still remembers every tick of the last two.
+pub proof fn a_steady_rhythm_was_watched(rope: Memory, slack: u8) {
+  require rope.is_steady(slack)
+
+  spec beats = beats_in(rope.seen)
+  claim beats.size >= 4
+  claim every i in 0..3 {
+    rope.turns[i] == beats[beats.size - 3 + i] - beats[beats.size - 4 + i]
+  }
+
+  claim rope.turns[1] + rope.turns[2] < rope.outlines.size
 }
 
 // The length of the last turn, if the rhythm is steady to within `slack` percent.
@@ -75,12 +132,19 @@ pub fn Memory.steady_turn(self, slack: u8) -> Turn? {
   Turn.of(latest)
 }
 
-// Where the rope will be `ahead` ticks from now, if it repeats its last `period` ticks.
+// Where the rope will be `ahead` ticks from now, if it keeps repeating the `period` ticks that led
+// up to now.
 pub fn Memory.replay(self, period: Int, ahead: Int) -> Outline? {
   claim (result is not none) == (0 < period < @outlines.size)
   claim if result is some(rope) and 0 <= ahead < period {
     rope == @outlines[@outlines.size - 1 + ahead - period]
   }
+
+  // Before now, it's where the rope really was. From now on, it's where the rope was a whole number
+  // of periods earlier.
+  spec now = @seen.size - 1
+  claim if result is some(rope) and -period <= ahead < 0 { rope == @seen[now + ahead] }
+  claim if result is some(rope) and ahead >= 0 { rope == @seen[now - period + ahead % period] }
 
   if not 0 < period < @outlines.size { return none }
   @outlines[@outlines.size - 1 - period + ahead.floor_mod(period)]
