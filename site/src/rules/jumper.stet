@@ -30,6 +30,12 @@ pub fn Doing.is_in_play(self) -> Bool {
   self is :running_in(_) | :jumping(_) | :looking_for_exit(_) | :hopping_out(_)
 }
 
+pub fn Doing.is_caught(self) -> Bool {
+  claim result == not (self == :waiting or @is_in_play())
+
+  self is :tripped | :walking_off(_)
+}
+
 data Hop { tick: Int, ticks: Int }
 
 pub type Jumper {
@@ -58,7 +64,12 @@ pub fn Jumper.new() -> Jumper {
   Jumper {}
 }
 
-pub fn Jumper.body(self) -> Outline { body_at(@across, @lift) }
+pub fn Jumper.body(self) -> Outline {
+  claim result.near == @across - 150 and result.far == @across + 150
+  claim result.low == @lift and result.high >= 1200
+
+  body_at(@across, @lift)
+}
 
 pub fn Jumper.step(edit self, first: Memory, second: Memory) {
   // The only way into the ropes is through a gap that she has just predicted.
@@ -95,8 +106,9 @@ pub fn Jumper.step(edit self, first: Memory, second: Memory) {
 // A rope has touched her. She can't be tripped again until she's back in her place.
 pub fn Jumper.trip(edit self) {
   claim not @doing.is_in_play() and @doing != :waiting
+  claim @across == old @across and @lift == old @lift
 
-  if @doing is :tripped | :walking_off(_) { return }
+  if @doing.is_caught() { return }
   @begin(:tripped)
   @hop = none
 }

@@ -59,3 +59,13 @@ pub fn Entry.across(self, tick: Int) -> Int {
 
 pub fn Entry.lift(self, tick: Int) -> Size { lift_at(tick - @takeoff(), hop_ticks(@turn)) }
 pub fn Entry.body(self, tick: Int) -> Outline { body_at(@across(tick), @lift(tick)) }
+
+// Every way in starts where she waits, and ends with a leap that lands her in the middle.
+pub proof fn an_entry_goes_all_the_way(entry: Entry) {
+  claim entry.body(0) == body_at(waiting_place(entry.side), 0)
+  claim entry.body(entry.landing()) == body_at(0, 0)
+  claim 0 < entry.takeoff() < entry.landing() - 1
+  claim every tick in 0..=entry.landing() {
+    (entry.lift(tick) > 0) == (entry.takeoff() < tick < entry.landing())
+  }
+}

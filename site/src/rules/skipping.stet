@@ -3,6 +3,7 @@
 import ./gap { is_clear_gap }
 import ./jumper { Jumper }
 import ./memory { Memory }
+import ./moves { Entry }
 import ./outline { Outline, sight }
 import ./tally { Glance, Tally }
 
@@ -12,18 +13,49 @@ pub type Skipping {
   pub readonly jumper: Jumper = Jumper(),
   pub readonly tally: Tally = Tally(),
 }
+  // The count and her memory are fed from the same ropes.
+  claim @tally.first.seen.last() == @first.seen.last().map(rope => sight(rope, @jumper.body()))
+  claim @tally.second.seen.last() == @second.seen.last().map(rope => sight(rope, @jumper.body()))
 
-pub fn Skipping.new() -> Skipping { Skipping {} }
+pub fn Skipping.new() -> Skipping {
+  claim result.is_new()
 
-spec fn is_touched(first: Outline, second: Outline, body: Outline) -> Bool {
-  not first.is_clear_of(body, 0) or not second.is_clear_of(body, 0)
+  Skipping {}
+}
+
+pub spec fn Skipping.is_new(self) -> Bool {
+  @jumper.doing == :waiting
+    and @tally.count == 0
+    and @first.seen.is_empty()
+    and @second.seen.is_empty()
+}
+
+pub spec fn Skipping.is_touched(self, first: Outline, second: Outline, is_hit: Bool) -> Bool {
+  is_hit or not first.is_clear_of(@jumper.body(), 0) or not second.is_clear_of(@jumper.body(), 0)
+}
+
+// A tick ago the rope was lower than her soles and right under her, and now it's off to one side.
+spec fn came_out_from_under(rope: Memory, body_was: Outline, body: Outline) -> Bool {
+  rope.seen.size >= 2 and {
+    (was, now) = (rope.seen[rope.seen.size - 2], rope.seen[rope.seen.size - 1])
+    was.high < body_was.low
+      and was.near <= body_was.far
+      and was.far >= body_was.near
+      and (now.far < body.near or now.near > body.far)
+  }
 }
 
 // `is_hit` says that a rope has bounced off her since the last tick. That's a touch, even if the
 // two are apart again by now.
 pub fn Skipping.tick(edit self, first: Outline, second: Outline, is_hit: Bool = false) {
+  // Each rope's histories get what was seen of that rope at this tick.
+  claim @first.outlines.last() == some(first) and @second.outlines.last() == some(second)
+  claim @first.seen == old @first.seen + [first] and @second.seen == old @second.seen + [second]
+  claim @tally.first.seen == old @tally.first.seen + [sight(first, @jumper.body())]
+  claim @tally.second.seen == old @tally.second.seen + [sight(second, @jumper.body())]
+
   // Any touch resets the count, and nothing else ever takes a jump away.
-  claim if is_hit or is_touched(first, second, @jumper.body()) {
+  claim if @is_touched(first, second, is_hit) {
     @tally.count == 0 and not @jumper.doing.is_in_play()
   } else if (old @tally).sees_a_pass(glance_at(first, second, @jumper.body())) {
     @tally.count == old @tally.count + (if old @tally.is_jump_spent { 0 } else { 1 })
@@ -31,10 +63,58 @@ pub fn Skipping.tick(edit self, first: Outline, second: Outline, is_hit: Bool = 
     @tally.count == old @tally.count
   }
 
+  // A jump that has been counted or touched stays spent until she lands, and no longer.
+  claim @tally.is_jump_spent
+    == (@jumper.lift > 0
+      and (old @tally.is_jump_spent
+        or (old @tally).sees_a_pass(glance_at(first, second, @jumper.body()))
+        or @is_touched(first, second, is_hit)))
+
+  // She never gets a point for a rope that she didn't jump.
+  claim if @tally.count > old @tally.count {
+    came_out_from_under(@first, old @jumper.body(), @jumper.body())
+      or came_out_from_under(@second, old @jumper.body(), @jumper.body())
+  }
+
+  // A touch catches her, and nothing else does.
+  claim if not old @jumper.doing.is_caught() {
+    @jumper.doing.is_caught() == @is_touched(first, second, is_hit)
+  }
+
   // She enters only by a gap that she predicts from memories which are up to date.
-  claim @first.outlines.last() == some(first) and @second.outlines.last() == some(second)
   claim if @jumper.doing.is_in_play() and not old @jumper.doing.is_in_play() {
-    @jumper.doing is :running_in(entry) and is_clear_gap(@first, @second, entry)
+    old @jumper.doing == :waiting
+      and @jumper.doing is :running_in(entry)
+      and @jumper.clock == 0
+      and entry.side == old @jumper.side
+      and is_clear_gap(@first, @second, entry)
+  }
+
+  // From the hundredth tick of her rest, she takes the first gap that comes.
+  claim if old @jumper.doing == :waiting and @jumper.doing == :waiting {
+    @jumper.clock == old @jumper.clock + 1 and @jumper.side == old @jumper.side
+  }
+
+  claim every entry: Entry {
+    if old @jumper.doing == :waiting
+        and old @jumper.clock >= 99
+        and entry.side == old @jumper.side {
+      @is_touched(first, second, is_hit)
+        or not is_clear_gap(@first, @second, entry)
+        or @jumper.doing == :running_in(entry)
+    }
+  }
+
+  // She goes along the path that she checked, a tick at a time, until she lands or is touched.
+  claim if old @jumper.doing is :running_in(entry) {
+    if old @jumper.clock < entry.landing() {
+      @jumper.body() == entry.body(old @jumper.clock + 1)
+        and (@is_touched(first, second, is_hit)
+          or (@jumper.doing == :running_in(entry) and @jumper.clock == old @jumper.clock + 1))
+    } else {
+      @jumper.body() == entry.body(entry.landing())
+        and (@is_touched(first, second, is_hit) or @jumper.doing == :jumping(entry.turn))
+    }
   }
 
   @first.note(first)

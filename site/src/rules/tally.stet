@@ -13,7 +13,10 @@ spec fn came_under_from(seen: [Sighting], side: Side) -> Bool {
 
 // Follows one rope on its way under the jumper. `seen` is all that the rope has done, which only
 // the proofs look at.
-pub type Crossing { stage: Stage = :elsewhere, seen: ProofOnly<List<Sighting>> = proof_only([]) }
+pub type Crossing {
+  stage: Stage = :elsewhere,
+  pub readonly seen: ProofOnly<List<Sighting>> = proof_only([]),
+}
   claim every side: Side {
     (@stage == :beside(side)) == (@seen.last() == some(:beside(side)))
   }
@@ -57,8 +60,8 @@ pub type Tally {
 
   // A jump is spent once it has been counted or touched, and stays so until she lands.
   pub readonly is_jump_spent: Bool = false,
-  first: Crossing = Crossing {},
-  second: Crossing = Crossing {},
+  pub readonly first: Crossing = Crossing {},
+  pub readonly second: Crossing = Crossing {},
   count_at_takeoff: ProofOnly<Int> = proof_only(0),
 }
   // However the ropes thrash about while she's in the air, one jump never earns two points.
@@ -66,7 +69,8 @@ pub type Tally {
   claim @count_at_takeoff >= 0
 
 pub fn Tally.new() -> Tally {
-  claim result.count == 0
+  claim result.count == 0 and not result.is_jump_spent
+  claim result.first.seen.is_empty() and result.second.seen.is_empty()
 
   Tally {}
 }
