@@ -58,6 +58,9 @@ pub type Jumper {
       and @lift == entry.lift(@clock)
   }
 
+  // Once she's in, she keeps to the middle until she runs out.
+  claim if @doing is :jumping(_) | :looking_for_exit(_) { @across == 0 }
+
 pub fn Jumper.new() -> Jumper {
   claim result.doing == :waiting
 
@@ -115,6 +118,7 @@ pub fn Jumper.trip(edit self) {
 
 fn Jumper.begin(edit self, doing: Doing) {
   proved require doing is not :waiting | :running_in(_)
+  proved require if doing is :jumping(_) | :looking_for_exit(_) { @across == 0 }
 
   @doing = doing
   @clock = 0

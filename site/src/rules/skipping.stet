@@ -45,6 +45,11 @@ spec fn came_out_from_under(rope: Memory, body_was: Outline, body: Outline) -> B
   }
 }
 
+// The rope's turns are within 26% of each other, and it's within 98 cm of where it was a turn ago.
+spec fn is_going_well(rope: Memory) -> Bool {
+  rope.is_steady(26) and rope.surprise() is some(millimeters) and not millimeters > 980.0
+}
+
 // `is_hit` says that a rope has bounced off her since the last tick. That's a touch, even if the
 // two are apart again by now.
 pub fn Skipping.tick(edit self, first: Outline, second: Outline, is_hit: Bool = false) {
@@ -114,6 +119,26 @@ pub fn Skipping.tick(edit self, first: Outline, second: Outline, is_hit: Bool = 
     } else {
       @jumper.body() == entry.body(entry.landing())
         and (@is_touched(first, second, is_hit) or @jumper.doing == :jumping(entry.turn))
+    }
+  }
+
+  // She starts to leave at the very tick that either rope goes wrong, and at no other.
+  claim if old @jumper.doing is :jumping(_) and not @is_touched(first, second, is_hit) {
+    if is_going_well(@first) and is_going_well(@second) {
+      @jumper.doing is :jumping(_)
+    } else {
+      @jumper.doing is :looking_for_exit(_) and @jumper.clock == 0
+    }
+  }
+
+  // After that she neither stalls nor turns back, so she's in her place within 187 ticks.
+  claim if not @is_touched(first, second, is_hit) {
+    is_further_on = @jumper.doing == old @jumper.doing and @jumper.clock == old @jumper.clock + 1
+    match old @jumper.doing {
+      :looking_for_exit(_) => (is_further_on and @jumper.clock <= 100)
+        or (@jumper.doing is :hopping_out(_) and @jumper.clock == 0)
+      :hopping_out(_) => (is_further_on and @jumper.clock < 86) or @jumper.doing == :waiting
+      else => true
     }
   }
 
