@@ -26,10 +26,34 @@ pub type Game {
   shape_age: F64 = 0.0,
   listener: Listener = Listener(),
   unspent_seconds: F64 = 0.0,
+
+  // The yard at the start and after every tick, which only the proofs look at.
+  pub readonly history: ProofOnly<List<Yard>>,
 }
+  // A game starts from nothing, and the rules are all that ever moves the jumper or the count.
+  claim @history.size > 0 and @history[0].skipping.is_new()
+  claim every tick in 1..@history.size { @history[tick].follows(@history[tick - 1]) }
+  claim identical(@history[@history.size - 1], @yard)
+
+  // Its best is the highest count that it has reached, even for one tick, with the rope that it
+  // names.
+  claim every yard in @history { yard.skipping.tally.count <= @best_count }
+  claim any yard in @history { yard.skipping.tally.count == @best_count }
+  claim @yard.is_made_of(@rope_kind.material())
+
+  // Nothing rewrites a game's past, or changes what kind of game it is.
+  claim every method {
+    @is_demo == old @is_demo
+      and @rope_kind == old @rope_kind
+      and @history.size >= old @history.size
+      and identical(@history[..old @history.size], old @history[..])
+  }
 
 pub fn Game.new(rope_kind: RopeKind, is_demo: Bool) -> Game {
-  Game { is_demo, rope_kind, yard: Yard(rope_kind.material()) }
+  claim result.rope_kind == rope_kind and result.is_demo == is_demo and result.history.size == 1
+
+  yard = Yard(rope_kind.material())
+  Game { is_demo, rope_kind, history: proof_only([yard]), yard }
 }
 
 pub fn Game.count(self) -> Int { @yard.skipping.tally.count }
@@ -61,7 +85,8 @@ fn Game.tick(edit self, aim: Vec2) -> List<Cue> {
   slaps = @yard.tick(aim)
   @seconds += tick_seconds
   @shape_age = if @yard.shape() == shape_before { @shape_age + tick_seconds } else { 0.0 }
-  @best_count = max(@best_count, @count())
+  @best_count = max(@best_count, @yard.skipping.tally.count)
+  @history = proof_only(@history + [@yard])
   @effects.tick(@yard, slaps)
   @listener.hear(@yard.skipping, slaps, tick_seconds)
 }

@@ -41,14 +41,32 @@ pub type Yard {
 }
 
 pub fn Yard.new(material: Material) -> Yard {
+  claim result.skipping.is_new() and result.is_made_of(material)
+
   Yard { first: Rope(material, -lane), second: Rope(material, lane) }
 }
 
 pub fn Yard.material(self) -> Material { @first.material }
 pub fn Yard.shape(self) -> Shape { @shapes.current() }
 
+pub spec fn Yard.is_made_of(self, material: Material) -> Bool {
+  identical(@first.material, material) and identical(@second.material, material)
+}
+
+// The rules have run just once since `before`, on the ropes as they now are. They were shown all
+// that's within 15 cm of the middle, which is as far as the jumper reaches.
+pub spec fn Yard.follows(self, before: Yard) -> Bool {
+  identical(
+    @skipping,
+    before.skipping.after(@first.outline(0.15), @second.outline(0.15), @is_jumper_hit),
+  )
+}
+
 // Moves everything on by one tick, with the player's hand making for `aim`.
 pub fn Yard.tick(edit self, aim: Vec2) -> List<Slap> {
+  claim @follows(old self)
+  claim @is_jumper_hit == (keep_out_of_jumper returned true)
+
   @loops = @material().loops_at(@hand.tempo(), @loops)
   @is_jumper_hit = false
   var slaps = List<Slap>()

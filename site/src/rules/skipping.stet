@@ -150,6 +150,13 @@ pub fn Skipping.tick(edit self, first: Outline, second: Outline, is_hit: Bool = 
   if glance.has_touch() { @jumper.trip() }
 }
 
+// How things stand one tick later, for the claims of those who call `tick`.
+pub fn Skipping.after(self, first: Outline, second: Outline, is_hit: Bool) -> Skipping {
+  var next = copy self
+  next.tick(first, second, is_hit: is_hit)
+  next
+}
+
 fn glance_at(first: Outline, second: Outline, body: Outline) -> Glance {
   claim result.first == sight(first, body) and result.second == sight(second, body)
   claim result.is_airborne == (body.low > 0) and not result.is_hit
