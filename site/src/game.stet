@@ -6,13 +6,14 @@ import ./physics/shape { Shape }
 import ./physics/vector { Vec2 }
 import ./physics/yard { Yard, tick_seconds }
 import ./rope_kind { RopeKind }
+import ./rules/memory { ticks_per_second }
 
 // A hidden tab gets no frames, so a long gap counts as a short one.
 const longest_frame = 0.1
 
-// A shape that lasts for this many seconds was made, and not just passed through.
-fn shortest_hold(shape: Shape) -> F64 {
-  if shape == :tangle { 0.8 } else { 2.5 }
+// A shape that lasts for this many ticks was made, and not just passed through.
+fn shortest_hold(shape: Shape) -> Int {
+  if shape == :tangle { ticks_per_second * 4 / 5 } else { ticks_per_second * 5 / 2 }
 }
 
 pub type Game {
@@ -23,7 +24,7 @@ pub type Game {
   pub readonly effects: Effects = Effects(),
   pub readonly seconds: F64 = 0.0,
   pub readonly best_count: Int = 0,
-  shape_age: F64 = 0.0,
+  shape_age: Int = 0,
   listener: Listener = Listener(),
   unspent_seconds: F64 = 0.0,
 
@@ -40,6 +41,15 @@ pub type Game {
   claim every yard in @history { yard.skipping.tally.count <= @best_count }
   claim any yard in @history { yard.skipping.tally.count == @best_count }
   claim @yard.is_made_of(@rope_kind.material())
+
+  // `shape_age` is the number of ticks since the ropes last changed shape.
+  claim 0 <= @shape_age < @history.size
+  claim every tick in @history.size - 1 - @shape_age..@history.size {
+    @history[tick].shape() == @yard.shape()
+  }
+  claim if @shape_age < @history.size - 1 {
+    @history[@history.size - 2 - @shape_age].shape() != @yard.shape()
+  }
 
   // Nothing rewrites a game's past, or changes what kind of game it is.
   claim every method {
@@ -58,7 +68,19 @@ pub fn Game.new(rope_kind: RopeKind, is_demo: Bool) -> Game {
 
 pub fn Game.count(self) -> Int { @yard.skipping.tally.count }
 
+// The ropes have been in this shape for the last 2.5 seconds without a break, or 0.8 for a tangle.
+pub spec fn Game.has_held(self, shape: Shape) -> Bool {
+  start = @history.size - 1 - (if shape == :tangle { 96 } else { 300 })
+  start >= 0 and every tick in start..@history.size { @history[tick].shape() == shape }
+}
+
+pub spec fn Game.has_reached(self, count: Int) -> Bool {
+  any yard in @history { yard.skipping.tally.count >= count }
+}
+
 pub fn Game.held_shape(self) -> Shape? {
+  claim every shape: Shape { (result == shape) == @has_held(shape) }
+
   if @shape_age >= shortest_hold(@yard.shape()) { @yard.shape() } else { none }
 }
 
@@ -84,7 +106,7 @@ fn Game.tick(edit self, aim: Vec2) -> List<Cue> {
   shape_before = @yard.shape()
   slaps = @yard.tick(aim)
   @seconds += tick_seconds
-  @shape_age = if @yard.shape() == shape_before { @shape_age + tick_seconds } else { 0.0 }
+  @shape_age = if @yard.shape() == shape_before { @shape_age + 1 } else { 0 }
   @best_count = max(@best_count, @yard.skipping.tally.count)
   @history = proof_only(@history + [@yard])
   @effects.tick(@yard, slaps)

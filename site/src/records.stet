@@ -17,11 +17,28 @@ pub table Feat | label: Str        | how: Str {
 expect rhyme_length == 24
 
 // `shape` is one that the ropes have held for a moment, and `best` is the game's highest count.
-pub data Showing { rope_kind: RopeKind, best: Int, shape: Shape? }
+// The fields are private, so the page can only get one from `showing_of`.
+pub type Showing { rope_kind: RopeKind, best: Int, shape: Shape? }
+
+spec fn has_earned(game: Game, feat: Feat) -> Bool {
+  match feat {
+    :arch => game.has_held(:arch)
+    :double_loop => game.has_held(:double_loop)
+    :triple_loop => game.has_held(:triple_loop)
+    :tangle => game.has_held(:tangle)
+    :whole_rhyme => game.has_reached(24)
+    :hundred => game.has_reached(100)
+  }
+}
 
 // A demonstration isn't the player's doing, so it has nothing to show.
 pub fn showing_of(game: Game) -> Showing? {
   claim (result is none) == game.is_demo
+  claim if result is some(showing) {
+    showing.rope_kind == game.rope_kind
+      and showing.best == game.best_count
+      and every feat: Feat { showing.achieves(feat) == has_earned(game, feat) }
+  }
 
   if game.is_demo { return none }
   Showing { rope_kind: game.rope_kind, best: game.best_count, shape: game.held_shape() }
@@ -47,10 +64,18 @@ pub fn Records.best(self, kind: RopeKind) -> Int {
 }
 
 pub fn Records.new_feats(self, showing: Showing) -> List<Feat> {
+  claim every feat: Feat {
+    result.has(feat) == (showing.achieves(feat) and not @feats.has(feat))
+  }
+
   Feat.all.filter(feat => showing.achieves(feat) and not @feats.has(feat))
 }
 
 pub fn Records.is_beaten_by(self, showing: Showing) -> Bool {
+  claim result
+    == (showing.best > @best(showing.rope_kind)
+      or any feat: Feat { showing.achieves(feat) and not @feats.has(feat) })
+
   showing.best > @best(showing.rope_kind) or not @new_feats(showing).is_empty()
 }
 
@@ -66,6 +91,11 @@ pub fn Records.add(edit self, showing: Showing) {
   }
 
   claim every feat in old @feats { @feats.has(feat) }
+
+  // A feat is added just when it's earned.
+  claim every feat: Feat {
+    @feats.has(feat) == (old @feats.has(feat) or showing.achieves(feat))
+  }
 
   @feats.extend(@new_feats(showing))
   match showing.rope_kind {
