@@ -10,6 +10,9 @@ import ./rope_kind { RopeKind }
 import ./sound
 import ./stage { Stage }
 
+// Whatever the player does, the records are only saved by chalking up a game.
+claim never uses Storage.set except [chalkboard.chalk_up]
+
 fn press_key(event: KeyEvent) {
   if event.key is not "ArrowLeft" | "ArrowRight" or event.alt or event.ctrl or event.meta { return }
   event.prevent_default()

@@ -48,6 +48,28 @@ test "a shape is chalked up once, even if the browser can't save it" {
   expect tab.count(css("dialog")) == 0 and tab.texts(css(".done-count")) == ["1/6"]
 }
 
+test "two tabs that play at once keep each other's records" {
+  set_time_limit(300s)
+  (heavy, light) = (open_page(), open_page())
+  light.click("Light cord")
+  for i in 0..16 {
+    for tab in [heavy, light] {
+      tab.press(if i % 2 == 0 { "left" } else { "right" })
+    }
+
+    wait(450ms)
+  }
+
+  (heavy_count, light_count) = (count_on(heavy), count_on(light))
+  expect heavy_count > 0 and light_count > 0
+  heavy.close()
+  light.reload()
+  light.click("Chalkboard")
+  expect light.texts(css(".bests"))
+    == ["Your best is {heavy_count} with heavy rope, and {light_count} with light cord."]
+  expect light.texts(css(".done strong")) == ["A smooth arch"]
+}
+
 test "saved records that can't be read don't stop the game" {
   tab = open_page()
   tab.store(:local, "records", "not a record")
