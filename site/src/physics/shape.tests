@@ -42,3 +42,18 @@ test "scribbling tangles the ropes, and they can be turned again afterward" {
   player.turn(1.1, 14.0)
   expect player.yard.shape() == :arch and player.count() > 0
 }
+
+// This scribble ties a knot that wouldn't come undone by itself.
+test "the turners shake out a tangle after three seconds" {
+  var player = Player(heavy_rope), tick = 0
+  while player.yard.shape() != :tangle {
+    _ = player.yard.tick(scribble(1.1 * F64(tick) * tick_seconds))
+    tick += 1
+    expect tick < ticks_in(10.0)
+  }
+
+  player.rest(2.9)
+  expect are_wound(player.yard.first, player.yard.second)
+  player.rest(1.1)
+  expect player.yard.shape() != :tangle
+}

@@ -181,3 +181,51 @@ test "the rules are told of all the rope that's level with any part of the jumpe
     }
   }
 }
+
+test "the rules are told of no more rope than there is" {
+  var yard = Yard(heavy_rope)
+  for tick in 0..ticks_in(4.0) {
+    _ = yard.tick(scribble(F64(tick) * tick_seconds))
+    told = yard.skipping.first.outlines.last() else panic("nothing was noted")
+    level = fine_points(yard)[..links * 16].filter(point => point.x.abs() <= 0.165)
+
+    // A rope is 24 mm thick, and its outline is rounded outward to a millimeter.
+    expect level.any(point => point.z * 1000.0 < F64(told.near + 13))
+    expect level.any(point => point.z * 1000.0 > F64(told.far - 13))
+    expect level.any(point => point.y * 1000.0 < F64(told.low + 13))
+    expect level.any(point => point.y * 1000.0 > F64(told.high - 13))
+  }
+}
+
+test "loops only join up again a little below the pace at which they broke" {
+  material = each(heavy_rope, light_cord)
+  (breaks_at, fewer, more) = each(
+    (material.two_loops, Shape.arch, Shape.double_loop),
+    (material.three_loops, Shape.double_loop, Shape.triple_loop),
+  )
+
+  var player = Player(material)
+  for (change, shape) in [(-0.1, fewer), (0.1, more), (-0.1, more), (-0.3, fewer)] {
+    player.turn(breaks_at + change, 8.0)
+    expect player.yard.shape() == shape
+  }
+}
+
+test "the turners let the ropes drop while she's caught, and then take them up again" {
+  var player = Player(each(heavy_rope, light_cord))
+  player.turn(1.0, 8.0)
+  expect player.count() > 0
+  player.yard.skipping.tick(
+    player.yard.first.outline(0.15),
+    player.yard.second.outline(0.15),
+    is_hit: true,
+  )
+  player.turn(1.0, 0.8)
+  while player.yard.skipping.jumper.doing.is_caught() {
+    player.tick(1.0)
+    expect fine_points(player.yard).all(point => point.y < 1.3)
+  }
+
+  player.turn(1.0, 10.0)
+  expect player.count() > 0
+}

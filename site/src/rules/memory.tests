@@ -35,6 +35,14 @@ test "a steady rope does what its replay said" {
   expect (ropes.first.surprise() else 99.0) < 2.0
 }
 
+test "her surprise is how far the rope is from where it was a turn ago" {
+  var rope = copy turned_for([100, 100, 100]).first
+  expected = rope.replay(100, 1) else panic("there's no replay")
+  Outline { near, far, low, high } = expected
+  rope.note(Outline { near: near - 300, far: far - 300, low: low + 400, high: high + 400 })
+  expect (rope.surprise() else 0.0).is_near(500.0, 1e-9)
+}
+
 test "a rope's arrival is seen coming" {
   var ropes = turned_for([100])
   for _ in 0..90 { ropes.tick(100) }

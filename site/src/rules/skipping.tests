@@ -4,12 +4,14 @@ import ./moves { waiting_distance }
 
 type Session { ropes: IdealRopes = IdealRopes(), skipping: Skipping = Skipping() }
 
+fn Session.tick(edit self, turn: Int) {
+  @ropes.tick(turn)
+  (first, second) = @ropes.outlines()
+  @skipping.tick(first, second)
+}
+
 fn Session.turn_ropes(edit self, turn: Int, times: Int) {
-  for _ in 0..turn * times {
-    @ropes.tick(turn)
-    (first, second) = @ropes.outlines()
-    @skipping.tick(first, second)
-  }
+  for _ in 0..turn * times { @tick(turn) }
 }
 
 fn Session.count(self) -> Int { @skipping.tally.count }
@@ -79,14 +81,27 @@ test "a rope that has hit her is a touch, wherever it is by now" {
   expect session.count() == 0 and session.skipping.jumper.doing == :tripped
 }
 
+test "wherever she's tripped, she comes down and walks off by the shortest way" {
+  var session = Session {}
+  while not session.skipping.jumper.doing.is_in_play() { session.tick(100) }
+  for _ in 0..each(20, 55, 62, 112) { session.tick(100) }
+  session.skipping.tick(out_of_the_way, out_of_the_way, is_hit: true)
+  for _ in 0..190 {
+    before = session.skipping.jumper.across
+    session.skipping.tick(out_of_the_way, out_of_the_way)
+    jumper = session.skipping.jumper
+    expect jumper.across.abs() >= before.abs() and (jumper.doing == :tripped or jumper.lift == 0)
+  }
+
+  expect session.skipping.jumper.doing == :waiting
+}
+
 test "she never jumps from place to place, whatever the rhythm" (turns: List<Turn>) {
   var session = under_way(100)
   for turn in turns[..min(turns.size, 6)] {
     for _ in 0..turn {
       before = copy session.skipping.jumper
-      session.ropes.tick(turn)
-      (first, second) = session.ropes.outlines()
-      session.skipping.tick(first, second)
+      session.tick(turn)
       expect (session.skipping.jumper.across - before.across).abs() < 90
       expect (session.skipping.jumper.lift - before.lift).abs() < 60
     }
