@@ -33,6 +33,11 @@ pub fn Outline.is_clear_of(self, other: Outline, margin: Int) -> Bool {
     }
   }
 
+  // Nor does it ask for more room than that.
+  spec gap_across = max(@near, other.near) - min(@far, other.far)
+  spec gap_up = max(@low, other.low) - min(@high, other.high)
+  claim if margin >= 0 { result == (max(gap_across, gap_up) > margin) }
+
   @far + margin < other.near
     or other.far + margin < @near
     or @high + margin < other.low
