@@ -20,39 +20,75 @@ It's written in Stet, whose pages are experimental. It has only been tried in Ch
 
 ## The rules
 
-The rules look along the ropes, 120 times a second. They see the jumper as a box from her soles to
-the top of her head, and each rope as a box round the piece that's level with her. Her hair and her
-outstretched arms are outside her box.
+The rules look along the ropes at each tick, 120 times a second. They see the jumper as a box from
+her soles to the top of her head, and each rope as a box round the piece that's level with her. Her
+hair and her outstretched arms are outside her box. A touch is a rope's box meeting hers, or a rope
+bouncing off her between two ticks.
+
+It's proved that every game starts from zero with her waiting, and that from then on only these
+rules move her or the count. They run once for each tick of the yard, on the ropes as they then are.
 
 **She enters only after predicting a clear gap from the ropes' recent turns.** It's proved that she
-has no other way in, and that she follows the very path that she checked unless she's touched. A gap
-is clear when all of these hold:
+has no other way in, and that she follows the very path that she checked, a tick at a time, until
+she lands in the middle or is touched. A gap is clear when all of these hold:
 
-- Each rope's last three turns were within 14% of each other, and its next isn't overdue.
+- Each rope's last three turns were at a pace that she jumps, from 0.6 to about 2.1 a second, and
+  within 14% of each other, and its next isn't overdue.
 - If each rope repeats its last turn, or the turn before, it misses her by more than 4 cm from her
   first step until she lands, even when it's two ticks early or late.
 - On that prediction, one of the ropes passes under her leap.
 
-It's also proved that, once she has rested, she takes the first such gap. Picking out the turns from
-a rope's motion is only tested. A prediction can be wrong, since you can change your mind.
+It's proved that she predicts from where each rope's box really was, in order, and from its real
+last three turns. A turn ends when the box crosses the line between the turners below 33 cm, unless
+it's bouncing back within a sixth of a second. It's also proved that, once she has rested, she takes
+the first clear gap unless she's touched. A prediction can be wrong, since you can change your mind.
 
 **A jump counts once when a rope passes completely under both feet.** It's proved that the count
 goes up by one just when a rope goes from one side of her to the other, beneath her all the way, in
-a jump that hasn't yet been counted or touched. So one jump never earns two.
+a jump that hasn't yet been counted or touched. That jump stays spent until she lands, so it never
+earns two.
 
-**Any touch resets the count to zero.** It's proved that the count is zero whenever a rope's box
-meets hers, and that nothing else in a game lowers it.
+**Any touch resets the count to zero.** It's proved that the count is zero at every tick with a
+touch, that nothing else in a game lowers it, and that nothing else trips her.
 
-It's proved too that adding to the records never lowers a best count, loses a feat or credits the
-wrong rope, and that a demonstration has nothing to add to them.
+**She hops out when it goes wrong.** It's proved that, while she's jumping, she starts to leave just
+when a rope's turns differ by more than 26%, leave her range or are overdue, or the rope is over
+98 cm from where she expected it. Unless she's touched, she's then back in her place within 1.6
+seconds.
 
-### Only tested
+She isn't sure to get out untouched, and that part is only tested. This is what you can count on,
+with either rope, when she's jumping at one turn a second and you change the pace of a mouse. Each
+row is tried at 60 moments of a turn. From other paces it can go worse.
+
+| If you | She |
+|-|-|
+| ease to 0.9 or 1.15 turns a second, over two seconds | stays in, every time |
+| slow to 0.5 over six seconds | gets out, every time |
+| slow to 0.5 over three seconds | gets out at least nine times in ten |
+| speed up to 1.4 over one second, or to 2.4 over three | gets out, every time |
+| stop dead, or reverse at once | is usually caught |
+| creep up to 2.4 over 14 seconds | is caught every time: the rhythm is steady until the arch breaks |
+
+**The records are earned.** It's proved that a game's best is the highest count that it reached.
+Adding a game to the records raises that rope's best to it, and never lowers a best, loses a feat or
+credits the other rope. It adds a feat just when that game has reached 24 or 100 jumps, or has kept
+the shape for the last 2.5 seconds, or 0.8 for a tangle. A demonstration has nothing to add. The
+compiler checks that only chalking up a game can save the records.
+
+### Where the proofs stop
+
+They start at the ropes' boxes, the bounces that the physics reports and the names that it gives to
+shapes. They end at the game and at what's added to the records, and they don't cover a call that
+panics. No rule relies on a check at run time. These are only tested:
 
 - That the boxes match the ropes and the drawing. One test ignores the boxes, and checks the count
   against the ropes themselves under an unsteady hand.
-- All of the physics, and the names that it gives to the ropes' shapes.
-- Her timing once she's in, and when and how she hops out.
-- The pointer, fingers and keys, saving, and what the page shows.
+- All of the physics, including finding a bounce and naming the ropes' shapes.
+- That steady ropes do leave her a gap.
+- When she takes off once she's in, measuring how far a rope is from where she expected it, which
+  way she leaves, and walking off after a trip.
+- That the page chalks up the game that's being played and saves it, even from two tabs at once.
+- The pointer, fingers and keys, and what the page shows.
 
 The tests check when each sound is due, and that playing them breaks nothing. Nobody has listened to
 them, and the feel was tuned with simulated hands.
