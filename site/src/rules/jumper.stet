@@ -51,7 +51,7 @@ pub type Jumper {
   hop: Hop? = none,
 }
   // Until she has found a gap she stays out, and then she takes just the path that she checked.
-  claim if @doing == :waiting { @across == waiting_place(@side) }
+  claim if @doing == :waiting { @across == waiting_place(@side) and @clock >= 0 }
   claim if @doing is :running_in(entry) {
     0 <= @clock <= entry.landing()
       and @across == entry.across(@clock)

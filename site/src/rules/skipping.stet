@@ -86,6 +86,10 @@ pub fn Skipping.tick(edit self, first: Outline, second: Outline, is_hit: Bool = 
     @jumper.doing.is_caught() == @is_touched(first, second, is_hit)
   }
 
+  claim if @jumper.doing == :tripped and old @jumper.doing != :tripped {
+    @is_touched(first, second, is_hit)
+  }
+
   // She enters only by a gap that she predicts from memories which are up to date.
   claim if @jumper.doing.is_in_play() and not old @jumper.doing.is_in_play() {
     old @jumper.doing == :waiting
