@@ -1,6 +1,6 @@
 import test_tabs { BrowserTab, TestColor, becomes_true, css, open_blank_tab, wait }
 import ./physics/vector { Vec3 }
-import ./playing { count_on, open_page, tap_keys, yard }
+import ./playing { circle, count_on, open_page, tap_keys, yard }
 
 with test_tabs
 
@@ -48,6 +48,17 @@ test "she's drawn in the middle while she jumps, and back at the side after a tr
   expect count_on(tab) == 0 and tab.texts(css(".remark")) == ["Oops!"]
   wait(5s)
   expect not is_jumper_at(tab, 0.0) and (is_jumper_at(tab, 1.85) or is_jumper_at(tab, -1.85))
+}
+
+test "circles that pass under a toast go on turning the ropes" {
+  set_time_limit(300s)
+  tab = open_page()
+  tab.click("Take the ropes")
+  circle(tab, 1.0, 5, y: 200.0)
+  toast = tab.bounding_box(css(".toast"))
+  expect toast.x < 700.0 and toast.y < 150.0 < toast.y + toast.height
+  circle(tab, 1.0, 2, y: 200.0)
+  expect count_on(tab) > 3 and tab.texts(css(".shape")) == ["Smooth arch"]
 }
 
 // Slides a finger round a square, at a turn a second.
