@@ -1,4 +1,4 @@
-import test_tabs { BrowserTab, TestColor, becomes_true, css, open_blank_tab, wait }
+import test_tabs { BrowserTab, TestColor, becomes_true, css, open_blank_tab, role, wait }
 import ./physics/vector { Vec3 }
 import ./playing { circle, count_on, open_page, tap_keys, yard }
 
@@ -59,6 +59,23 @@ test "circles that pass under a toast go on turning the ropes" {
   expect toast.x < 700.0 and toast.y < 150.0 < toast.y + toast.height
   circle(tab, 1.0, 2, y: 200.0)
   expect count_on(tab) > 3 and tab.texts(css(".shape")) == ["Smooth arch"]
+}
+
+test "nothing that's shown over the yard keeps the mouse from it" {
+  set_time_limit(300s)
+  tab = open_page()
+  tap_keys(tab, 500ms, 10)
+  tab.press_in("Light cord", "tab")
+  wait(400ms)
+  expect [css(".rhyme"), css(".toast"), role(:tooltip)].all(shown => tab.count(shown) == 1)
+
+  box = tab.bounding_box(yard)
+  for x in 50..box.width.to_int_clamped() by 100 {
+    for y in 15..box.height.to_int_clamped() by 20 {
+      tab.point_at(css("main"), box.x + F64(x), box.y + F64(y))
+      expect tab.count(css(".yard:hover")) == 1
+    }
+  }
 }
 
 // Slides a finger round a square, at a turn a second.
