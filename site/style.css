@@ -48,7 +48,11 @@ main {
   cursor: grab;
 }
 
-.overlay { pointer-events: none }
+/* Whatever took the mouse from the yard would stop the player's hand in the middle of a turn. */
+.overlay,
+.toasts,
+.toast,
+.tip { pointer-events: none }
 
 h1 {
   position: absolute;
@@ -92,6 +96,9 @@ h1 span {
   color: #ffd36b;
   font-weight: 600;
 }
+
+/* A toast can't be clicked, and soon goes by itself. */
+.toast button { display: none }
 
 @keyframes land {
   from { transform: translateY(-0.1em) scale(1.15); color: var(--amber) }

@@ -34,7 +34,7 @@ view Page() {
       <div class="actions"><ChalkboardButton/><SoundButton/><DemoButton/></div>
     </div>
     <toasts.ToastList/>
-    <tooltips.Tooltips/>
+    <tooltips.Tooltips popup_class="tip"/>
   </main>
 }
 
