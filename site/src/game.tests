@@ -51,6 +51,24 @@ fn Mouse.circle(edit self, tempo: F64) {
   _ = @game.advance(edit @controls, 0.0, 1.0 / 60.0)
 }
 
+test "she doesn't run into ropes that stopped or turned back a third of a second ago" {
+  set_time_limit(120s)
+  (tempo, new_direction) = (each(0.7, 1.4), each(0.0, -1.0))
+  var mouse = Mouse { game: Game(each(RopeKind.heavy, RopeKind.light), false) }
+  var earlier = List<Mouse>()
+  while not mouse.game.yard.skipping.jumper.doing.is_in_play() {
+    earlier.push(copy mouse)
+    mouse.circle(tempo)
+  }
+
+  for edit changed in earlier[earlier.size - 60..earlier.size - 20] {
+    for _ in 0..90 {
+      changed.circle(tempo * new_direction)
+      expect changed.game.yard.skipping.jumper.doing == :waiting
+    }
+  }
+}
+
 type Ending = got_out | caught | still_in
 
 // She's jumping at one turn a second, and the pace goes to `tempo` over `seconds`. This is how that
