@@ -132,6 +132,16 @@ pub fn Memory.steady_turn(self, slack: u8) -> Turn? {
   Turn.of(latest)
 }
 
+// For the last quarter of a second, the rope has been within 40 cm of where it was a turn before.
+// One moment wouldn't do, since a rope that has turned back can cross that place.
+pub spec fn Memory.is_repeating(self) -> Bool {
+  @turns.last() is some(turn)
+    and 0 < turn <= @seen.size - 30
+    and every tick in @seen.size - 30..@seen.size {
+      not @seen[tick].is_clear_of(@seen[tick - turn], 400)
+    }
+}
+
 // Where the rope will be `ahead` ticks from now, if it keeps repeating the `period` ticks that led
 // up to now.
 pub fn Memory.replay(self, period: Int, ahead: Int) -> Outline? {

@@ -99,6 +99,11 @@ pub fn Skipping.tick(edit self, first: Outline, second: Outline, is_hit: Bool = 
       and is_clear_gap(@first, @second, entry)
   }
 
+  // She never runs in on a prediction that the ropes have already left behind.
+  claim if @jumper.doing.is_in_play() and not old @jumper.doing.is_in_play() {
+    @first.is_repeating() and @second.is_repeating()
+  }
+
   // From the hundredth tick of her rest, she takes the first gap that comes.
   claim if old @jumper.doing == :waiting and @jumper.doing == :waiting {
     @jumper.clock == old @jumper.clock + 1 and @jumper.side == old @jumper.side
