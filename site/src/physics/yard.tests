@@ -124,10 +124,13 @@ test "under an unsteady hand, a rope inside the jumper means zero, and a jump me
   set_time_limit(120s)
   var player = Player(each(heavy_rope, light_cord)), rng = random.new(each(1, 2))
   var wander = 0.0, touches = 0, jumps = 0, was_under = false
-  for _ in 0..ticks_in(90.0) {
+  for tick in 0..ticks_in(180.0) {
     wander += 0.024 * rng.normal() - wander / 60.0
     before = player.count()
-    player.tick(1.2 * (1.0 + wander))
+
+    // She's seldom touched by wandering alone, so later on the hand also stalls now and then.
+    is_stalled = tick > ticks_in(90.0) and tick % ticks_in(10.0) < ticks_in(1.0)
+    player.tick(if is_stalled { 0.0 } else { 1.2 * (1.0 + wander) })
     jumper = player.yard.skipping.jumper
     (z, soles) = (F64(jumper.across) / 1000.0, F64(jumper.lift) / 1000.0)
     level =

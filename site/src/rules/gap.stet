@@ -20,9 +20,11 @@ spec fn misses_her(rope: Memory, period: Int, entry: Entry) -> Bool {
   }
 }
 
-// The rope is steady, and would miss her whichever of its last two turns it repeated.
+// The rope is steady, is still doing what it did a turn ago, and would miss her whichever of its
+// last two turns it repeated.
 pub spec fn leaves_a_gap(rope: Memory, entry: Entry) -> Bool {
   rope.is_steady(14)
+    and rope.is_repeating()
     and misses_her(rope, rope.turns[2], entry)
     and misses_her(rope, rope.turns[2] + rope.turns[1], entry)
 }
@@ -59,6 +61,7 @@ fn has_gap(rope: Memory, entry: Entry) -> Bool {
   claim result == leaves_a_gap(rope, entry)
 
   latest = rope.steady_turn(entry_slack) else return false
+  if rope.has_strayed(latest) { return false }
   stays_clear(rope, latest, entry) and stays_clear(rope, latest + rope.turns[1], entry)
 }
 

@@ -17,6 +17,11 @@ const beat_height = 330
 // A rope that bounces back over the line this soon hasn't made another turn.
 const bounce_ticks = 20
 
+// A rope is repeating its last turn if it has strayed by no more than this many millimeters, for
+// this many ticks.
+const furthest_stray = 400
+const ticks_compared = 30
+
 // Whether the rope crosses the line between the turners, low down, as it goes between these places.
 spec fn sweeps(from: Outline, to: Outline) -> Bool {
   (from.near + from.far < 0) != (to.near + to.far < 0) and to.high < 330
@@ -140,6 +145,19 @@ pub spec fn Memory.is_repeating(self) -> Bool {
     and every tick in @seen.size - 30..@seen.size {
       not @seen[tick].is_clear_of(@seen[tick - turn], 400)
     }
+}
+
+pub fn Memory.has_strayed(self, turn: Turn) -> Bool {
+  proved require @turns.last() == some(Int(turn))
+  claim result == not @is_repeating()
+
+  start = @outlines.size - ticks_compared
+  if start < turn { return true }
+  for i in start..@outlines.size {
+    if @outlines[i].is_clear_of(@outlines[i - turn], furthest_stray) { return true }
+  }
+
+  false
 }
 
 // Where the rope will be `ahead` ticks from now, if it keeps repeating the `period` ticks that led
