@@ -69,6 +69,27 @@ test "she doesn't run into ropes that stopped or turned back a third of a second
   }
 }
 
+// Whether she gets through 20 seconds untouched, while the pointer follows `path`, a function of
+// time.
+fn is_never_touched(edit game: Game, path: fn(F64) -> Vec2) -> Bool {
+  var controls = Controls()
+  for frame in 0..60 * 20 {
+    controls.circling.move_to(path(F64(frame) / 60.0))
+    if game.advance(edit controls, 0.0, 1.0 / 60.0).has(:trip) { return false }
+  }
+
+  true
+}
+
+test "she doesn't land on a slow, heavy rope that drags along the ground" {
+  var game = Game(:heavy, false)
+  expect is_never_touched(edit game, time => {
+    Vec2 { x: 60.0 * (tau * 0.72 * time).cos(), y: 90.0 * (tau * 0.72 * time).sin() }
+  })
+
+  expect game.count() > 15
+}
+
 type Ending = got_out | caught | still_in
 
 // She's jumping at one turn a second, and the pace goes to `tempo` over `seconds`. This is how that
