@@ -90,6 +90,21 @@ test "she doesn't land on a slow, heavy rope that drags along the ground" {
   expect game.count() > 15
 }
 
+// People draw ovals, and seldom upright ones. A tiny or a tall one can make too poor an arch
+// for her to try.
+test "a hand that keeps to one oval at one pace never gets her touched" {
+  set_time_limit(300s)
+  var game = Game(each(RopeKind.heavy, RopeKind.light), false)
+  (tempo, lean) = (each(0.61, -0.66, 0.72, -0.8, 1.3), each(-0.4, 0.0, 0.4))
+  (width, height, is_good) =
+    each((16.0, 11.0, false), (60.0, 120.0, false), (30.0, 30.0, true), (100.0, 60.0, true))
+  expect is_never_touched(edit game, time => {
+    Vec2 { x: width * (tau * tempo * time + lean).cos(), y: height * (tau * tempo * time).sin() }
+  })
+
+  if is_good { expect game.count() > 10 }
+}
+
 type Ending = got_out | caught | still_in
 
 // She's jumping at one turn a second, and the pace goes to `tempo` over `seconds`. This is how that
