@@ -36,6 +36,7 @@ she lands in the middle or is touched. A gap is clear when all of these hold:
   within 14% of each other, and its next isn't overdue.
 - For the last quarter of a second, each rope has been within 40 cm, across and up, of where it was
   a turn before.
+- All through its last turn, each rope would have missed her by more than 4 cm at the top of a hop.
 - If each rope repeats its last turn, or the turn before, it misses her by more than 4 cm from her
   first step until she lands, even when it's two ticks early or late.
 - On that prediction, one of the ropes passes under her leap.

@@ -1,6 +1,6 @@
 // Predicting a clear gap from the ropes' recent turns.
 import ./memory { Memory }
-import ./moves { Entry }
+import ./moves { Entry, body_at, hop_height }
 import ./outline { Outline, Side, sight }
 
 // She only runs in while the turns are within this many percent of each other.
@@ -20,11 +20,19 @@ spec fn misses_her(rope: Memory, period: Int, entry: Entry) -> Bool {
   }
 }
 
-// The rope is steady, is still doing what it did a turn ago, and would miss her whichever of its
-// last two turns it repeated.
+// All through its last turn, the rope went round the place where she'll be at the top of a hop.
+spec fn goes_round_her(rope: Memory, period: Int) -> Bool {
+  every tick in 0..period {
+    rope.replay(period, tick) is some(place) and place.is_clear_of(body_at(0, 270), 40)
+  }
+}
+
+// The rope is steady, is still doing what it did a turn ago, has room for her to jump in, and would
+// miss her on the way whichever of its last two turns it repeated.
 pub spec fn leaves_a_gap(rope: Memory, entry: Entry) -> Bool {
   rope.is_steady(14)
     and rope.is_repeating()
+    and goes_round_her(rope, rope.turns[2])
     and misses_her(rope, rope.turns[2], entry)
     and misses_her(rope, rope.turns[2] + rope.turns[1], entry)
 }
@@ -61,8 +69,19 @@ fn has_gap(rope: Memory, entry: Entry) -> Bool {
   claim result == leaves_a_gap(rope, entry)
 
   latest = rope.steady_turn(entry_slack) else return false
-  if rope.has_strayed(latest) { return false }
+  if rope.has_strayed(latest) or not has_room_to_jump(rope, latest) { return false }
   stays_clear(rope, latest, entry) and stays_clear(rope, latest + rope.turns[1], entry)
+}
+
+fn has_room_to_jump(rope: Memory, period: Int) -> Bool {
+  claim result == goes_round_her(rope, period)
+
+  for tick in 0..period {
+    place = rope.replay(period, tick) else return false
+    if not place.is_clear_of(body_at(0, hop_height), margin) { return false }
+  }
+
+  true
 }
 
 fn stays_clear(rope: Memory, period: Int, entry: Entry) -> Bool {

@@ -14,6 +14,12 @@ const walk_ticks = 110
 const jumping_slack = 26
 const worst_surprise = 980.0
 
+// A rope that's within this many millimeters of where it was a turn ago will keep the same time.
+const on_time = 150.0
+
+// A slow rope can drag along the ground, so its speed only tells her about this many ticks ahead.
+const longest_guess = 17
+
 // How far her feet drop in a tick when she has been tripped in the air.
 const fall_per_tick = 14
 
@@ -186,7 +192,11 @@ fn Jumper.keep_hopping(edit self, turn: Turn, first: Memory, second: Memory) {
 }
 
 fn is_due(rope: Memory, within: Int) -> Bool {
-  rope.ticks_to_arrival() is some(ticks) and ticks <= F64(within)
+  if rope.surprise() is some(off) and off < on_time and rope.turns.last() is some(turn) {
+    return turn - rope.ticks_since_beat <= within
+  }
+
+  rope.ticks_to_arrival() is some(ticks) and ticks <= F64(min(within, longest_guess))
 }
 
 fn Jumper.follow_hop(edit self) {
