@@ -154,18 +154,18 @@ test "she nearly always gets out when the ropes wind down sooner" {
   expect not found.has(:still_in) and found.count(ending => ending == :got_out) >= 54
 }
 
-// This test and the next hold the limits that README.md warns of. If she gets better, say so there.
+// This is the limit that README.md warns of. If she gets better, say so there.
 test "a sudden stop or reversal usually catches her, and she never stays in" {
   set_time_limit(120s)
   found = endings(each(RopeKind.heavy, RopeKind.light), each(0.0, -1.0), 0.1)
   expect not found.has(:still_in) and found.count(ending => ending == :caught) > 30
 }
 
-// The rhythm is steady right up to the moment that the arch falls in on her.
-test "creeping up to two loops gives her no warning" {
+// The rhythm is steady all the way, so it's the pace itself that has to warn her.
+test "she hops out untouched when the pace creeps up to two loops" {
   set_time_limit(120s)
   found = endings(each(RopeKind.heavy, RopeKind.light), 2.4, 14.0)
-  expect found == List.filled(60, Ending.caught)
+  expect found == List.filled(60, Ending.got_out)
 }
 
 // The shapes that heavy rope holds while the pointer follows `path`, a function of time.
