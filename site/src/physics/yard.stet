@@ -39,6 +39,8 @@ pub type Yard {
   shapes: Shapes = Shapes(),
   seconds_tangled: F64 = 0.0,
 }
+  // The turners never swing for more than one loop while she's between them.
+  claim if @skipping.jumper.doing.is_in_play() { @loops == 1 }
 
 pub fn Yard.new(material: Material) -> Yard {
   claim result.skipping.is_new() and result.is_made_of(material)
