@@ -44,7 +44,8 @@ she lands in the middle or is touched. A gap is clear when all of these hold:
 It's proved that she predicts from where each rope's box really was, in order, and from its real
 last three turns. A turn ends when the box crosses the line between the turners below 33 cm, unless
 it's bouncing back within a sixth of a second. It's also proved that, once she has rested, she takes
-the first clear gap unless she's touched. A prediction can be wrong, since you can change your mind.
+the first clear gap unless she's touched or your pace calls for a second loop. A prediction can be
+wrong, since you can change your mind.
 
 **A jump counts once when a rope passes completely under both feet.** It's proved that the count
 goes up by one just when a rope goes from one side of her to the other, beneath her all the way, in
@@ -55,9 +56,10 @@ earns two.
 touch, that nothing else in a game lowers it, and that nothing else trips her.
 
 **She hops out when it goes wrong.** It's proved that, while she's jumping, she starts to leave just
-when a rope's turns differ by more than 26%, leave her range or are overdue, or the rope is over
-98 cm from where she expected it. Unless she's touched, she's then back in her place within 1.6
-seconds.
+when a rope's turns differ by more than 26%, leave her range or are overdue, when the rope is over
+98 cm from where she expected it, or when your pace calls for a second loop. Unless she's touched,
+she's then back in her place within 1.6 seconds. It's also proved that the turners never swing for
+more than one loop while she's in, so hurrying only breaks the arch once she's out or caught.
 
 She isn't sure to get out untouched, and that part is only tested. This is what you can count on,
 with either rope, when she's jumping at one turn a second and you change the pace of a mouse. Each
@@ -69,8 +71,8 @@ row is tried at 60 moments of a turn. From other paces it can go worse.
 | slow to 0.5 over six seconds | gets out, every time |
 | slow to 0.5 over three seconds | gets out at least nine times in ten |
 | speed up to 1.4 over one second, or to 2.4 over three | gets out, every time |
+| creep up to 2.4 over 14 seconds | gets out, every time |
 | stop dead, or reverse at once | is usually caught |
-| creep up to 2.4 over 14 seconds | is caught every time: the rhythm is steady until the arch breaks |
 
 **The records are earned.** It's proved that a game's best is the highest count that it reached.
 Adding a game to the records raises that rope's best to it, and never lowers a best, loses a feat or

@@ -21,10 +21,14 @@ test "a touch resets the count but not the best, which is kept for that rope aft
   reached = count_on(tab)
   expect reached > 5 and best_on(tab) == ["Your best: {reached}"]
 
-  // A sudden rush may give her one more jump before it trips her.
-  tap_keys(tab, 130ms, 12)
-  expect count_on(tab) == 0
-  best = if best_on(tab) == ["Your best: {reached}"] { reached } else { reached + 1 }
+  // A sudden rush may give her more jumps before it trips her.
+  var best = reached
+  for _ in 0..12 {
+    tap_keys(tab, 130ms, 1)
+    best = max(best, count_on(tab))
+  }
+
+  expect count_on(tab) == 0 and best_on(tab) == ["Your best: {best}"]
 
   tab.reload()
   tab.click("Take the ropes")

@@ -24,7 +24,7 @@ test "dropping the ropes on her is heard once, and resets the count" {
     _ = game.play(edit controls, 0.0, 27, 60.0)
   }
 
-  // Hurrying all at once breaks the arch while she's still inside it.
+  // Hurrying all at once catches her before she can get out.
   expect game.count() > 0
   for _ in 0..10 {
     controls.tapping.tap()
@@ -107,25 +107,25 @@ test "a hand that keeps to one oval at one pace never gets her touched" {
 
 type Ending = got_out | caught | still_in
 
-// She's jumping at one turn a second, and the pace goes to `tempo` over `seconds`. This is how that
-// ends within two seconds more, when it begins at each of the 60 frames of a turn.
-fn endings(kind: RopeKind, tempo: F64, seconds: F64) -> List<Ending> {
+// She's jumping at `from` turns a second, and the pace goes to `tempo` over `seconds`. This is how
+// that ends within two seconds more, when it begins at each of 60 frames in a row.
+fn endings(kind: RopeKind, tempo: F64, seconds: F64, from: F64 = 1.0) -> List<Ending> {
   var mouse = Mouse { game: Game(kind, false) }
-  for _ in 0..600 { mouse.circle(1.0) }
+  for _ in 0..600 { mouse.circle(from) }
   var found = List<Ending>()
   for _ in 0..60 {
-    found.push(ending_of(mouse, tempo, seconds))
-    mouse.circle(1.0)
+    found.push(ending_of(mouse, from, tempo, seconds))
+    mouse.circle(from)
   }
 
   found
 }
 
-fn ending_of(take mouse: Mouse, tempo: F64, seconds: F64) -> Ending {
+fn ending_of(take mouse: Mouse, from: F64, tempo: F64, seconds: F64) -> Ending {
   before = mouse.game.count()
   expect before > 0 and mouse.game.yard.skipping.jumper.doing is :jumping(_)
   for frame in 0..(60.0 * (seconds + 2.0)).to_int_clamped() {
-    mouse.circle(1.0 + (tempo - 1.0) * min(F64(frame) / 60.0 / seconds, 1.0))
+    mouse.circle(from + (tempo - from) * min(F64(frame) / 60.0 / seconds, 1.0))
     doing = mouse.game.yard.skipping.jumper.doing
     if doing.is_in_play() { continue }
     expect if doing == :waiting { mouse.game.count() >= before } else { mouse.game.count() == 0 }
@@ -166,6 +166,20 @@ test "she hops out untouched when the pace creeps up to two loops" {
   set_time_limit(120s)
   found = endings(each(RopeKind.heavy, RopeKind.light), 2.4, 14.0)
   expect found == List.filled(60, Ending.got_out)
+}
+
+test "she hops out untouched when a quick arch is hurried past its breaking pace" {
+  set_time_limit(120s)
+  found = endings(each(RopeKind.heavy, RopeKind.light), 2.4, each(3.0, 9.0), from: 1.5)
+  expect found == List.filled(60, Ending.got_out)
+}
+
+test "a hurried arch breaks as soon as she's out of it" {
+  var mouse = Mouse { game: Game(:heavy, false) }
+  for _ in 0..600 { mouse.circle(1.5) }
+  expect mouse.game.yard.skipping.jumper.doing is :jumping(_)
+  for _ in 0..150 { mouse.circle(1.9) }
+  expect mouse.game.yard.shape() == :double_loop and mouse.game.count() > 0
 }
 
 // The shapes that heavy rope holds while the pointer follows `path`, a function of time.

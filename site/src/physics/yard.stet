@@ -35,6 +35,9 @@ pub type Yard {
 
   // Whether a rope bounced off the jumper at any step of the last tick.
   pub readonly is_jumper_hit: Bool = false,
+
+  // Whether the hand's pace calls for more loops than one.
+  pub readonly is_hurried: Bool = false,
   loops: Loops = 1,
   shapes: Shapes = Shapes(),
   seconds_tangled: F64 = 0.0,
@@ -60,7 +63,7 @@ pub spec fn Yard.is_made_of(self, material: Material) -> Bool {
 pub spec fn Yard.follows(self, before: Yard) -> Bool {
   identical(
     @skipping,
-    before.skipping.after(@first.outline(0.15), @second.outline(0.15), @is_jumper_hit),
+    before.skipping.after(@first.outline(0.15), @second.outline(0.15), @is_jumper_hit, @is_hurried),
   )
 }
 
@@ -68,8 +71,13 @@ pub spec fn Yard.follows(self, before: Yard) -> Bool {
 pub fn Yard.tick(edit self, aim: Vec2) -> List<Slap> {
   claim @follows(old self)
   claim @is_jumper_hit == (keep_out_of_jumper returned true)
+  claim @is_hurried == (old @material().loops_at(old @hand.tempo(), old @loops) > 1)
 
-  @loops = @material().loops_at(@hand.tempo(), @loops)
+  // The turners nurse a hurried arch along until she's out of it, and only then does it break.
+  loops = @material().loops_at(@hand.tempo(), @loops)
+  @is_hurried = loops > 1
+  if not @skipping.jumper.doing.is_in_play() { @loops = loops }
+
   @is_jumper_hit = false
   var slaps = List<Slap>()
   for _ in 0..steps_per_tick { slaps.extend(@step_ropes(aim)) }
@@ -78,7 +86,12 @@ pub fn Yard.tick(edit self, aim: Vec2) -> List<Slap> {
   @seconds_tangled = if @shape() == :tangle { @seconds_tangled + tick_seconds } else { 0.0 }
 
   half_depth = F64(moves.half_width) / 1000.0
-  @skipping.tick(@first.outline(half_depth), @second.outline(half_depth), is_hit: @is_jumper_hit)
+  @skipping.tick(
+    @first.outline(half_depth),
+    @second.outline(half_depth),
+    is_hit: @is_jumper_hit,
+    is_hurried: @is_hurried,
+  )
   slaps
 }
 

@@ -80,7 +80,8 @@ pub fn Jumper.body(self) -> Outline {
   body_at(@across, @lift)
 }
 
-pub fn Jumper.step(edit self, first: Memory, second: Memory) {
+// `is_hurried` says that the ropes are being turned too fast to stay in an arch.
+pub fn Jumper.step(edit self, first: Memory, second: Memory, is_hurried: Bool) {
   // The only way into the ropes is through a gap that she has just predicted.
   claim if @doing.is_in_play() and not old @doing.is_in_play() {
     old @doing == :waiting
@@ -88,6 +89,7 @@ pub fn Jumper.step(edit self, first: Memory, second: Memory) {
       and @clock == 0
       and entry.side == old @side
       and is_clear_gap(first, second, entry)
+      and not is_hurried
   }
 
   claim if old @doing is :running_in(entry) {
@@ -97,14 +99,14 @@ pub fn Jumper.step(edit self, first: Memory, second: Memory) {
   // Once she's rested, she takes the first gap that comes.
   claim every entry: Entry {
     if old @doing == :waiting and old @clock >= rest_ticks and entry.side == old @side {
-      not is_clear_gap(first, second, entry) or @doing == :running_in(entry)
+      is_hurried or not is_clear_gap(first, second, entry) or @doing == :running_in(entry)
     }
   }
 
   match @doing {
-    :waiting => @wait(first, second)
+    :waiting => @wait(first, second, is_hurried)
     :running_in(entry) => @run_in(entry)
-    :jumping(turn) => @jump(turn, first, second)
+    :jumping(turn) => @jump(turn, first, second, is_hurried)
     :looking_for_exit(turn) => @look_for_exit(turn, first, second)
     :hopping_out(turn) => @leave(0, exit_ticks(turn))
     :tripped => @stumble()
@@ -130,11 +132,11 @@ fn Jumper.begin(edit self, doing: Doing) {
   @clock = 0
 }
 
-fn Jumper.wait(edit self, first: Memory, second: Memory) {
+fn Jumper.wait(edit self, first: Memory, second: Memory, is_hurried: Bool) {
   proved require @doing == :waiting
 
   @clock += 1
-  if @clock < rest_ticks { return }
+  if @clock < rest_ticks or is_hurried { return }
   entry = find_gap(first, second, @side) else return
   self = Jumper { doing: :running_in(entry), side: @side, across: @across }
 }
@@ -148,11 +150,11 @@ fn Jumper.run_in(edit self, entry: Entry) {
   @lift = entry.lift(@clock)
 }
 
-fn Jumper.jump(edit self, turn: Turn, first: Memory, second: Memory) {
+fn Jumper.jump(edit self, turn: Turn, first: Memory, second: Memory, is_hurried: Bool) {
   proved require @doing is :jumping(_)
 
   @keep_hopping(turn, first, second)
-  if trusted_turn(first) is some(latest) and trusted_turn(second) is not none {
+  if not is_hurried and trusted_turn(first) is some(latest) and trusted_turn(second) is not none {
     @doing = :jumping(latest)
   } else {
     @begin(:looking_for_exit(turn))

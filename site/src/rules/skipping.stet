@@ -51,8 +51,14 @@ spec fn is_going_well(rope: Memory) -> Bool {
 }
 
 // `is_hit` says that a rope has bounced off her since the last tick. That's a touch, even if the
-// two are apart again by now.
-pub fn Skipping.tick(edit self, first: Outline, second: Outline, is_hit: Bool = false) {
+// two are apart again by now. `is_hurried` says that the pace is too fast for an arch to last.
+pub fn Skipping.tick(
+  edit self,
+  first: Outline,
+  second: Outline,
+  is_hit: Bool = false,
+  is_hurried: Bool = false,
+) {
   // Each rope's histories get what was seen of that rope at this tick.
   claim @first.outlines.last() == some(first) and @second.outlines.last() == some(second)
   claim @first.seen == old @first.seen + [first] and @second.seen == old @second.seen + [second]
@@ -97,6 +103,7 @@ pub fn Skipping.tick(edit self, first: Outline, second: Outline, is_hit: Bool = 
       and @jumper.clock == 0
       and entry.side == old @jumper.side
       and is_clear_gap(@first, @second, entry)
+      and not is_hurried
   }
 
   // She never runs in on a prediction that the ropes have already left behind.
@@ -104,7 +111,7 @@ pub fn Skipping.tick(edit self, first: Outline, second: Outline, is_hit: Bool = 
     @first.is_repeating() and @second.is_repeating()
   }
 
-  // From the hundredth tick of her rest, she takes the first gap that comes.
+  // From the hundredth tick of her rest, she takes the first gap that comes in unhurried ropes.
   claim if old @jumper.doing == :waiting and @jumper.doing == :waiting {
     @jumper.clock == old @jumper.clock + 1 and @jumper.side == old @jumper.side
   }
@@ -114,6 +121,7 @@ pub fn Skipping.tick(edit self, first: Outline, second: Outline, is_hit: Bool = 
         and old @jumper.clock >= 99
         and entry.side == old @jumper.side {
       @is_touched(first, second, is_hit)
+        or is_hurried
         or not is_clear_gap(@first, @second, entry)
         or @jumper.doing == :running_in(entry)
     }
@@ -131,9 +139,10 @@ pub fn Skipping.tick(edit self, first: Outline, second: Outline, is_hit: Bool = 
     }
   }
 
-  // She starts to leave at the very tick that either rope goes wrong, and at no other.
+  // She starts to leave at the very tick that either rope goes wrong or is hurried, and at no
+  // other.
   claim if old @jumper.doing is :jumping(_) and not @is_touched(first, second, is_hit) {
-    if is_going_well(@first) and is_going_well(@second) {
+    if is_going_well(@first) and is_going_well(@second) and not is_hurried {
       @jumper.doing is :jumping(_)
     } else {
       @jumper.doing is :looking_for_exit(_) and @jumper.clock == 0
@@ -153,16 +162,22 @@ pub fn Skipping.tick(edit self, first: Outline, second: Outline, is_hit: Bool = 
 
   @first.note(first)
   @second.note(second)
-  @jumper.step(@first, @second)
+  @jumper.step(@first, @second, is_hurried)
   glance = Glance { ..glance_at(first, second, @jumper.body()), is_hit }
   @tally.observe(glance)
   if glance.has_touch() { @jumper.trip() }
 }
 
 // How things stand one tick later, for the claims of those who call `tick`.
-pub fn Skipping.after(self, first: Outline, second: Outline, is_hit: Bool) -> Skipping {
+pub fn Skipping.after(
+  self,
+  first: Outline,
+  second: Outline,
+  is_hit: Bool,
+  is_hurried: Bool,
+) -> Skipping {
   var next = copy self
-  next.tick(first, second, is_hit: is_hit)
+  next.tick(first, second, is_hit: is_hit, is_hurried: is_hurried)
   next
 }
 
