@@ -1,4 +1,5 @@
 import ../physics/material { heavy_rope }
+import ../physics/rope { thickness }
 import ../physics/turning { Player, ticks_in }
 import ../physics/yard { tick_seconds }
 import ../rhyme { rhyme_length }
@@ -18,4 +19,27 @@ test "the jumper is drawn where the rules have her, and the turners hold the rop
   }
 
   expect turning.count() > rhyme_length
+}
+
+// Whether a rope passes through a ball, looking at points a centimeter or so apart along it.
+fn is_rope_through(yard: Yard, center: Vec3, radius: F64) -> Bool {
+  [yard.first, yard.second].any(rope => {
+    any link in 0..links {
+      (start, end) = (rope.beads[link].at, rope.beads[link + 1].at)
+      (start - center).length() < 0.4 and any step in 0..16 {
+        (start.toward(end, F64(step) / 16.0) - center).length() < radius + thickness / 2.0
+      }
+    }
+  })
+}
+
+test "a fast, heavy arch doesn't sweep through her hands as she waits" {
+  var turning = Player(heavy_rope), manner = Manner()
+  for _ in 0..ticks_in(5.0) {
+    turning.tick(1.6)
+    manner.follow(turning.yard.skipping, tick_seconds)
+    if turning.yard.skipping.jumper.doing != :waiting { break }
+    expect not jumper(turning.yard, manner).hands
+      .any(hand => is_rope_through(turning.yard, hand, 0.037))
+  }
 }
