@@ -1,4 +1,5 @@
-import ../physics/material { heavy_rope }
+import random
+import ../physics/material { heavy_rope, light_cord }
 import ../physics/rope { thickness }
 import ../physics/turning { Player, ticks_in }
 import ../physics/yard { tick_seconds }
@@ -41,5 +42,28 @@ test "a fast, heavy arch doesn't sweep through her hands as she waits" {
     if turning.yard.skipping.jumper.doing != :waiting { break }
     expect not jumper(turning.yard, manner).hands
       .any(hand => is_rope_through(turning.yard, hand, 0.037))
+  }
+}
+
+fn is_rope_through_her(yard: Yard, figure: Figure) -> Bool {
+  to_toe = figure.facing * 0.085 + Vec3 { y: 0.035 }
+  is_rope_through(yard, figure.head.at, figure.head.radius)
+    or figure.hands.any(hand => is_rope_through(yard, hand, 0.037))
+    or figure.feet.any(foot => is_rope_through(yard, foot + to_toe, 0.035))
+}
+
+// Her hands and a running foot reach outside her box, so this looks at her as she's drawn.
+test "a rope is never seen to go through her without catching her" {
+  set_time_limit(300s)
+  var turning = Player(each(heavy_rope, light_cord)), manner = Manner()
+  (tempo, unsteadiness) = (each(0.7, -1.0, 1.3, -1.6), each(0.02, 0.04))
+  var rng = random.new(8), wander = 0.0
+  for _ in 0..ticks_in(75.0) {
+    wander += unsteadiness * rng.normal() - wander / 60.0
+    turning.tick(tempo * (1.0 + wander))
+    yard = turning.yard
+    manner.follow(yard.skipping, tick_seconds)
+    expect yard.skipping.jumper.doing.is_caught()
+      or not is_rope_through_her(yard, jumper(yard, manner))
   }
 }
