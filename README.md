@@ -22,8 +22,8 @@ It's written in Stet, whose pages are experimental. It has only been tried in Ch
 
 The rules look along the ropes at each tick, 120 times a second. They see the jumper as a box from
 her soles to the top of her head, and each rope as a box round the piece that's level with her. Her
-hair and her outstretched arms are outside her box. A touch is a rope's box meeting hers, or a rope
-bouncing off her between two ticks.
+hair, her outstretched arms and a running foot are outside her box. A touch is a rope's box meeting
+hers, or a rope bouncing off her between two ticks.
 
 It's proved that every game starts from zero with her waiting, and that from then on only these
 rules move her or the count. They run once for each tick of the yard, on the ropes as they then are.
@@ -87,7 +87,8 @@ shapes. They end at the game and at what's added to the records, and they don't 
 panics. No rule relies on a check at run time. These are only tested:
 
 - That the boxes match the ropes and the drawing. One test ignores the boxes, and checks the count
-  against the ropes themselves under an unsteady hand.
+  against the ropes themselves under an unsteady hand. Another checks that no rope goes through her
+  head, hands or shoes as they're drawn, unless it catches her.
 - All of the physics, including finding a bounce and naming the ropes' shapes.
 - That steady ropes do leave her a gap.
 - When she takes off once she's in, measuring how far a rope is from where she expected it, which

@@ -30,11 +30,10 @@ pub fn Manner.follow(edit self, skipping: Skipping, seconds: F64) {
   jumper = skipping.jumper
   place = if jumper.doing is :jumping(_) { place_after(skipping.tally.count) } else { none }
   lift = F64(jumper.lift) / 1000.0
-  is_traveling = jumper.doing is :running_in(_) | :hopping_out(_) | :walking_off(_)
   turn = (heading_for(jumper) + twirl_at(place) - @heading + pi).floor_mod(tau) - pi
   @heading += turn * 14.0 * seconds
   @crouch += (crouch_for(jumper) - @crouch) * 30.0 * seconds
-  @stride += ((if is_traveling and lift == 0.0 { 0.14 } else { 0.0 }) - @stride) * 25.0 * seconds
+  @stride += (stride_for(jumper) - @stride) * 25.0 * seconds
   @hair += (lift * 0.3 - 0.03 - @hair) * 12.0 * seconds
   @hand = @hand.toward(hand_for(jumper, place?.action()), 18.0 * seconds)
 }
@@ -60,6 +59,17 @@ fn twirl_at(place: Place?) -> F64 {
 fn crouch_for(jumper: Jumper) -> F64 {
   if jumper.doing == :tripped { return 0.13 }
   if jumper.doing.is_in_play() and jumper.lift == 0 { 0.08 } else { 0.01 }
+}
+
+// She gathers her feet before she leaps in, or her toe would reach into a late rope.
+fn stride_for(jumper: Jumper) -> F64 {
+  is_striding = match jumper.doing {
+    :running_in(_) => jumper.across.abs() > 800
+    :hopping_out(_) | :walking_off(_) => true
+    else => false
+  }
+
+  if is_striding and jumper.lift == 0 { 0.14 } else { 0.0 }
 }
 
 table hand_acting(line: Line) -> Vec3 {

@@ -85,7 +85,8 @@ fn turner(outfit: Outfit, look: Look, direction: F64, hands: [Vec3; 2], mood: Mo
   }
 }
 
-// She's drawn to fit the outline that the rules give her, so what looks like a touch is one.
+// She's drawn in the outline that the rules give her, so that what looks like a touch is one. Her
+// hands and a running foot reach outside it, and have to be kept from where the ropes go.
 pub fn jumper(yard: Yard, manner: Manner) -> Figure {
   state = yard.skipping.jumper
   lift = F64(state.lift) / 1000.0
@@ -118,10 +119,12 @@ pub fn jumper(yard: Yard, manner: Manner) -> Figure {
   }
 }
 
-// While she waits, she rocks in time with the ropes. This goes from about -1 to 1.
+// While she waits, she rocks back as the ropes come at her, and forward as they swing away. This
+// goes from about -1 to 1.
 fn rocking(yard: Yard) -> F64 {
-  if yard.skipping.jumper.doing != :waiting { return 0.0 }
-  yard.first.beads[links / 2].at.z - yard.first.lane
+  state = yard.skipping.jumper
+  if state.doing != :waiting { return 0.0 }
+  F64(-state.side.sign) * (yard.first.beads[links / 2].at.z - yard.first.lane)
 }
 
 // Where a hand is, from her neck.
