@@ -7,7 +7,7 @@ jumper watches your rhythm, runs in when it looks steady, and hops out when it g
 - **Draw circles anywhere in the yard,** with a mouse or a finger. A mouse needn't be held down. Or
   tap ← and → to a beat, at two taps to a turn.
 - About one turn a second makes an arch that she'll jump. Hurry, and it breaks into two loops and
-  then three. Keep changing direction, and the ropes tangle.
+  then three. Keep changing direction, or tap in short bursts, and the ropes tangle.
 - Heavy rope bellies out further, pulls your partner harder and breaks sooner than light cord.
 - The page opens on a demonstration, whose pace you set by dragging the dot on the gauge. The
   chalkboard has things to try and your best counts, which stay in your browser. Sound starts off.

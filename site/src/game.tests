@@ -218,6 +218,22 @@ test "changing direction again and again makes a tangle" {
   expect held.has(:tangle)
 }
 
+// The keys only turn one way, so a player with no pointer has to stop and start.
+test "tapping in short bursts makes a tangle" {
+  set_time_limit(120s)
+  var game = Game(:heavy, false), controls = Controls(), held = Set<Shape>()
+  (beat, first_pause) = (each(22, 28, 34), each(70, 90))
+  for burst in 0..15 {
+    for frame in 0..beat * (3 + burst % 4) + first_pause + burst * 3 {
+      if frame % beat == 0 and frame <= beat * (3 + burst % 4) { controls.tapping.tap() }
+      _ = game.advance(edit controls, 0.0, 1.0 / 60.0)
+      if game.held_shape() is some(shape) { held.add(shape) }
+    }
+  }
+
+  expect held.has(:tangle)
+}
+
 test "a scribble never passes for a smooth shape" {
   pace = each(0.7, 1.0, 1.3)
   held = shapes_held(20, time => scribble(pace * time))

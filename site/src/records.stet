@@ -9,7 +9,7 @@ pub table Feat | label: Str        | how: Str {
   arch         | "A smooth arch"   | "Circle about once a second."
   double_loop  | "A double loop"   | "Hurry, to a little over two turns a second."
   triple_loop  | "A triple loop"   | "Hurry even more. Heavy rope breaks sooner."
-  tangle       | "A wild tangle"   | "Swing the heavy rope, and keep changing direction."
+  tangle       | "A wild tangle"   | "With heavy rope, keep changing direction, or tap in bursts."
   whole_rhyme  | "The whole rhyme" | "That's 24 jumps without a touch."
   hundred      | "A hundred jumps" | "If she hops out untouched, she keeps her count."
 }
