@@ -18,6 +18,15 @@ It's written in Stet, whose pages are experimental. It has only been tried in Ch
     stet prove --thorough               # proves the claims
     stet test --thorough --scripts      # runs the tests, many of them in Chromium
 
+## Questions for the owner
+
+- **Should she always get out when the ropes stop dead or reverse?** Today she's usually caught, and
+  loses her count. The turners could carry the swing on until she's out, as they do with a hurried
+  arch, but the ropes would then ignore your hand for up to a second or two.
+- **Should a hurried arch wait for her?** Today it does, so the second loop can come a second or
+  two late. If it broke at once, a pace that creeps up would always catch her.
+- **Should hopping out end her count?** Today only a touch does.
+
 ## The rules
 
 The rules look along the ropes at each tick, 120 times a second. They see the jumper as a box from
@@ -34,8 +43,8 @@ she lands in the middle or is touched. A gap is clear when all of these hold:
 
 - Each rope's last three turns were at a pace that she jumps, from 0.6 to about 2.1 a second, and
   within 14% of each other, and its next isn't overdue.
-- For the last quarter of a second, each rope has been within 40 cm, across and up, of where it was
-  a turn before.
+- For the last quarter of a second, each rope's box has been within 40 cm, across and up, of where
+  it was a turn before.
 - All through its last turn, each rope would have missed her by more than 4 cm at the top of a hop.
 - If each rope repeats its last turn, or the turn before, it misses her by more than 4 cm from her
   first step until she lands, even when it's two ticks early or late.
@@ -58,8 +67,8 @@ touch, that nothing else in a game lowers it, and that nothing else trips her.
 **She hops out when it goes wrong.** It's proved that, while she's jumping, she starts to leave just
 when a rope's turns differ by more than 26%, leave her range or are overdue, when the rope is over
 98 cm from where she expected it, or when your pace calls for a second loop. Unless she's touched,
-she's then back in her place within 1.6 seconds. It's also proved that the turners never swing for
-more than one loop while she's in, so hurrying only breaks the arch once she's out or caught.
+she's then back in her place within 1.6 seconds. It's also proved that the turners are set for
+one loop whenever she's in. That the ropes then keep to one arch is only tested.
 
 She isn't sure to get out untouched, and that part is only tested. This is what you can count on,
 with either rope, when she's jumping at one turn a second and you change the pace of a mouse. Each
@@ -73,6 +82,8 @@ row is tried at 60 moments of a turn. From other paces it can go worse.
 | speed up to 1.4 over one second, or to 2.4 over three | gets out, every time |
 | creep up to 2.4 over 14 seconds | gets out, every time |
 | stop dead, or reverse at once | is usually caught |
+
+The ropes stop dead a second after the last tap of a key, so that usually catches her too.
 
 **The records are earned.** It's proved that a game's best is the highest count that it reached.
 Adding a game to the records raises that rope's best to it, and never lowers a best, loses a feat or
@@ -89,8 +100,10 @@ panics. No rule relies on a check at run time. These are only tested:
 - That the boxes match the ropes and the drawing. One test ignores the boxes, and checks the count
   against the ropes themselves under an unsteady hand. Another checks that no rope goes through her
   head, hands or shoes as they're drawn, unless it catches her.
-- All of the physics, including finding a bounce and naming the ropes' shapes.
-- That steady ropes do leave her a gap.
+- All of the physics, including finding a bounce, measuring your pace, whether that calls for a
+  second loop, and naming the ropes' shapes.
+- That steady ropes do leave her a gap, and that a steady hand doesn't get her touched once she's
+  in. A tiny or a tall oval may never bring her in, and a tall, slow one can still trip her, rarely.
 - When she takes off once she's in, measuring how far a rope is from where she expected it, which
   way she leaves, and walking off after a trip.
 - That the page chalks up the game that's being played and saves it, even from two tabs at once.
@@ -104,11 +117,14 @@ them, and the feel was tuned with simulated hands.
 - If she hops out untouched, she keeps her count for when she comes back.
 - Changing the rope, or changing between the demonstration and your own hand, starts a new game.
 - A rope has to slow a little below the pace at which it broke before its loops join up again.
+- If you hurry while she's in, the turners hold the arch until she has hopped out or been caught.
+- Toasts and tooltips let the mouse through to the yard, so a toast can't be dismissed. It goes by
+  itself after four seconds.
 - The turners let the ropes drop while she's caught, and shake out a tangle after three seconds.
-- Each rope is a chain of beads with gravity, drag and collisions, and the partner's hand is a weight
-  on a spring. But a real turner feels the rope and a pointer can't, so the beads are also nudged
-  toward the whirl that your pace calls for. The paces at which a rope breaks are chosen for it, in
-  `material.stet`, and don't come out of the physics.
+- Each rope is a chain of beads with gravity, drag and collisions, and the partner's hand is a
+  weight on a spring. But a real turner feels the rope and a pointer can't, so the beads are also
+  nudged toward the whirl that your pace calls for. The paces at which a rope breaks are chosen for
+  it, in `material.stet`, and don't come out of the physics.
 
 ## The code
 
