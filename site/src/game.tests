@@ -155,9 +155,9 @@ test "she nearly always gets out when the ropes wind down sooner" {
 }
 
 // This is the limit that README.md warns of. If she gets better, say so there.
-test "a sudden stop or reversal usually catches her, and she never stays in" {
+test "a sudden reversal usually catches her, and she never stays in" {
   set_time_limit(120s)
-  found = endings(each(RopeKind.heavy, RopeKind.light), each(0.0, -1.0), 0.1)
+  found = endings(each(RopeKind.heavy, RopeKind.light), -1.0, 0.1)
   expect not found.has(:still_in) and found.count(ending => ending == :caught) > 30
 }
 

@@ -1,6 +1,8 @@
 // What happens when the player stops turning, from the controls through to the count.
+import math { tau }
 import ./controls/controls { Controls }
 import ./game { Game }
+import ./physics/vector { Vec2 }
 import ./remark { Remark }
 import ./rope_kind { RopeKind }
 import ./rules/jumper { Doing }
@@ -10,6 +12,10 @@ data Session {
   game: Game,
   controls: Controls = Controls(),
   frame_rate: F64 = 60.0,
+
+  // Half the width and height of the pointer's path, in pixels, and how far round it has got.
+  radii: Vec2 = Vec2 { x: 70.0, y: 70.0 },
+  turns: F64 = 0.0,
   remarks: Set<Remark> = Set(),
 }
 
@@ -25,6 +31,23 @@ fn Session.frame(edit self) {
 
 fn Session.wait(edit self, seconds: F64) {
   for _ in 0..@frames_in(seconds) { @frame() }
+}
+
+// One frame of circling. A mouse reports whole pixels.
+fn Session.move(edit self, tempo: F64) {
+  @turns += tempo / @frame_rate
+  (x, y) = (@radii.x * (tau * @turns).cos(), @radii.y * (tau * @turns).sin())
+  @controls.circling.move_to(Vec2 { x: x.round(), y: y.round() })
+  @frame()
+}
+
+fn Session.circle(edit self, tempo: F64, seconds: F64) {
+  for _ in 0..@frames_in(seconds) { @move(tempo) }
+}
+
+fn Session.wind_down(edit self, tempo: F64, seconds: F64) {
+  frames = @frames_in(seconds)
+  for frame in 0..frames { @move(tempo * (1.0 - (F64(frame) + 0.5) / F64(frames))) }
 }
 
 // This ends on the last tap.
@@ -54,4 +77,71 @@ test "she gets out with her count when the taps end, and adds to it when they be
   }
 
   expect session.game.count() == kept + 1
+}
+
+// Copies of a session that goes on circling, at evenly spaced moments of its next turn.
+fn moments_of_a_turn(take session: Session, tempo: F64, count: Int) -> List<Session> {
+  frame_rate = session.frame_rate
+  var moments = List<Session>()
+  for _ in 0..count {
+    moments.push(Session { ..session, frame_rate })
+    session.frame_rate = 60.0 * tempo.abs()
+    for _ in 0..60 / count { session.move(tempo) }
+  }
+
+  moments
+}
+
+// The hand has stopped, and stays so. She has to end up in her place, with her count or with none.
+fn gets_out(take session: Session) -> Bool {
+  before = session.game.count()
+  session.wait(4.0)
+  expect not session.doing().is_in_play()
+  is_caught = session.remarks.has(:tripped)
+  expect if is_caught { session.game.count() == 0 } else { session.game.count() >= before }
+  not is_caught
+}
+
+type Stop = dead | lifted | within_a_fifth_of_a_second
+
+fn Session.stop(edit self, how: Stop, tempo: F64) {
+  match how {
+    :dead => {}
+    :lifted => @controls.circling.lift()
+    :within_a_fifth_of_a_second => @wind_down(tempo, 0.2)
+  }
+}
+
+test "however and whenever a steady pointer stops, she nearly always gets out with her count" {
+  set_time_limit(600s)
+  var session = Session(each(RopeKind.heavy, RopeKind.light))
+  (how, tempo) = (each(Stop.all), each(0.7, 1.0, 1.5))
+  session.circle(tempo, 10.0)
+  var escapes = 0
+  for moment in take moments_of_a_turn(session, tempo, 60) {
+    var stopped = moment
+    expect stopped.doing() is :jumping(_) and stopped.game.count() > 0
+    stopped.stop(how, tempo)
+    if gets_out(stopped) { escapes += 1 }
+  }
+
+  expect escapes >= if how == :within_a_fifth_of_a_second { 54 } else { 57 }
+}
+
+test "whatever their beat, she nearly always gets out with her count when the taps end" {
+  set_time_limit(300s)
+  kind = each(RopeKind.heavy, RopeKind.light)
+  var escapes = 0
+  for frames_apart in 20..=43 {
+    var session = Session(kind)
+    session.tap(20, F64(frames_apart) / 60.0)
+    for _ in 0..2 {
+      expect session.doing() is :jumping(_) and session.game.count() > 0
+      if gets_out(session) { escapes += 1 }
+      session.wait(F64(frames_apart) / 60.0)
+      session.controls.tapping.tap()
+    }
+  }
+
+  expect escapes * 20 >= 48 * 19
 }
