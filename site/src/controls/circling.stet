@@ -10,19 +10,33 @@ const full_radius = 36.0
 const drift = 2.0
 const forgetting = 0.45
 
+// The pointer is at rest once it has kept within this many pixels of one spot for this many
+// seconds. That's just over the longest frame, so a slow screen doesn't make it seem to rest.
+const rest_radius = 2.0
+const rest_seconds = 0.105
+
 pub type Circling {
   // These are in pixels on the screen.
   pub readonly pointer: Vec2 = Vec2 {},
   pub readonly middle: Vec2 = Vec2 {},
   is_lifted: Bool = true,
   recent_radians: F64 = 0.0,
+  spot: Vec2 = Vec2 {},
+  seconds_at_spot: F64 = rest_seconds,
 }
 
 pub fn Circling.new() -> Circling { Circling {} }
 
 pub fn Circling.move_to(edit self, point: Vec2) {
   // A pointer that comes back somewhere else mustn't yank the hand there.
-  if @is_lifted { @middle += point - @pointer }
+  if @is_lifted {
+    @middle += point - @pointer
+    @spot = point
+  } else if (point - @spot).length() > rest_radius {
+    @spot = point
+    @seconds_at_spot = 0.0
+  }
+
   (before, after) = (@pointer - @middle, point - @middle)
   if not @is_lifted and min(before.length(), after.length()) > full_radius / 4.0 {
     @recent_radians += before.angle_to(after)
@@ -33,7 +47,12 @@ pub fn Circling.move_to(edit self, point: Vec2) {
 }
 
 // The finger has come off the screen, or the mouse has left the yard.
-pub fn Circling.lift(edit self) { @is_lifted = true }
+pub fn Circling.lift(edit self) {
+  @is_lifted = true
+  @seconds_at_spot = rest_seconds
+}
+
+pub fn Circling.is_at_rest(self) -> Bool { @seconds_at_spot >= rest_seconds }
 
 // Whether the pointer has been going round, and not just passing by.
 pub fn Circling.has_gone_round(self) -> Bool { @recent_radians.abs() > tau }
@@ -43,6 +62,7 @@ pub fn Circling.forget_turns(edit self) { @recent_radians = 0.0 }
 pub fn Circling.tick(edit self, seconds: F64) {
   @middle += (@pointer - @middle) * (drift * seconds)
   @recent_radians *= 1.0 - forgetting * seconds
+  @seconds_at_spot += seconds
 }
 
 // Down the screen is down in the yard, and right is toward the viewer, so both axes are flipped.

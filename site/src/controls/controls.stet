@@ -18,6 +18,14 @@ pub type Controls {
 
 pub fn Controls.new() -> Controls { Controls {} }
 
+// Stops the player's hand at once, until the pointer moves or a key is tapped.
+pub fn Controls.stop(edit self) {
+  @circling.lift()
+  @tapping.stop()
+}
+
+pub fn Controls.is_stopped(self) -> Bool { @tapping.tempo() is none and @circling.is_at_rest() }
+
 // `demo` is the tempo that the demonstration should reach, if one is running.
 pub fn Controls.next_aim(edit self, demo: F64?, seconds: F64) -> Vec2 {
   @circling.tick(seconds)

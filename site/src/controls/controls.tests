@@ -76,3 +76,47 @@ test "the demonstration eases to its tempo, whatever the keys do" {
   bench.pass(400, demo: 3.0)
   expect bench.hand.tempo().is_near(3.0, 0.05)
 }
+
+test "a pointer is at rest after a tenth of a second, even if it trembles, and until it moves" {
+  var bench = circled(1.0, 80.0)
+  (spot, tremble) = (bench.controls.circling.pointer, each(0.0, 1.0))
+  for i in 0..50 {
+    expect bench.controls.is_stopped() == (i >= 10)
+    bench.controls.circling.move_to(spot + Vec2.at_angle(F64(i) * 2.0) * tremble)
+    bench.pass(1)
+  }
+
+  bench.controls.circling.move_to(spot + Vec2 { x: 3.0 })
+  expect not bench.controls.is_stopped()
+}
+
+test "lifting a finger stops the hand at once, and putting it down doesn't start it" {
+  var controls = copy circled(1.0, 80.0).controls
+  controls.circling.lift()
+  expect controls.is_stopped()
+  controls.circling.move_to(Vec2 { x: 900.0, y: 700.0 })
+  controls.circling.move_to(Vec2 { x: 901.0, y: 700.0 })
+  expect controls.is_stopped()
+  controls.circling.move_to(Vec2 { x: 904.0, y: 700.0 })
+  expect not controls.is_stopped()
+}
+
+test "the taps have ended a second after the last, wherever the mouse has gone" {
+  var bench = Bench {}
+  expect bench.controls.is_stopped()
+  bench.controls.tapping.tap()
+  bench.controls.circling.lift()
+  bench.pass(99)
+  expect not bench.controls.is_stopped()
+  bench.pass(2)
+  expect bench.controls.is_stopped()
+}
+
+test "stopping the hand stops both the pointer and the taps" {
+  var controls = copy circled(1.0, 80.0).controls
+  controls.tapping.tap()
+  controls.stop()
+  expect controls.is_stopped()
+  controls.tapping.tap()
+  expect not controls.is_stopped()
+}

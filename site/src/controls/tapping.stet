@@ -20,6 +20,8 @@ pub fn Tapping.tap(edit self) {
   @seconds_since_tap = 0.0
 }
 
+pub fn Tapping.stop(edit self) { @seconds_since_tap = longest_wait }
+
 pub fn Tapping.tick(edit self, seconds: F64) { @seconds_since_tap += seconds }
 
 // Turns a second, for as long as the taps keep coming.
