@@ -96,15 +96,15 @@ pub fn Game.advance(
   while @unspent_seconds >= tick_seconds {
     @unspent_seconds -= tick_seconds
     aim = controls.next_aim(if @is_demo { demo_tempo } else { none }, tick_seconds)
-    cues.extend(@tick(aim))
+    cues.extend(@tick(aim, controls.is_stopped() and not @is_demo))
   }
 
   cues
 }
 
-fn Game.tick(edit self, aim: Vec2) -> List<Cue> {
+fn Game.tick(edit self, aim: Vec2, is_stopped: Bool) -> List<Cue> {
   shape_before = @yard.shape()
-  slaps = @yard.tick(aim)
+  slaps = @yard.tick(aim, is_stopped: is_stopped)
   @seconds += tick_seconds
   @shape_age = if @yard.shape() == shape_before { @shape_age + 1 } else { 0 }
   @best_count = max(@best_count, @yard.skipping.tally.count)

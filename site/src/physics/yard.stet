@@ -38,6 +38,9 @@ pub type Yard {
 
   // Whether the hand's pace calls for more loops than one.
   pub readonly is_hurried: Bool = false,
+
+  // Whether the player had stopped their hand, at the last tick.
+  pub readonly is_stopped: Bool = false,
   loops: Loops = 1,
   shapes: Shapes = Shapes(),
   seconds_tangled: F64 = 0.0,
@@ -63,13 +66,13 @@ pub spec fn Yard.is_made_of(self, material: Material) -> Bool {
 pub spec fn Yard.follows(self, before: Yard) -> Bool {
   identical(
     @skipping,
-    before.skipping.after(@first.outline(0.15), @second.outline(0.15), @is_jumper_hit, @is_hurried),
+    before.skipping.after(@first.outline(0.15), @second.outline(0.15), @is_jumper_hit, @is_hurried, @is_stopped),
   )
 }
 
 // Moves everything on by one tick, with the player's hand making for `aim`.
-pub fn Yard.tick(edit self, aim: Vec2) -> List<Slap> {
-  claim @follows(old self)
+pub fn Yard.tick(edit self, aim: Vec2, is_stopped: Bool = false) -> List<Slap> {
+  claim @follows(old self) and @is_stopped == is_stopped
   claim @is_jumper_hit == (keep_out_of_jumper returned true)
   claim @is_hurried == (old @material().loops_at(old @hand.tempo(), old @loops) > 1)
 
@@ -78,6 +81,7 @@ pub fn Yard.tick(edit self, aim: Vec2) -> List<Slap> {
   @is_hurried = loops > 1
   if not @skipping.jumper.doing.is_in_play() { @loops = loops }
 
+  @is_stopped = is_stopped
   @is_jumper_hit = false
   var slaps = List<Slap>()
   for _ in 0..steps_per_tick { slaps.extend(@step_ropes(aim)) }
@@ -91,6 +95,7 @@ pub fn Yard.tick(edit self, aim: Vec2) -> List<Slap> {
     @second.outline(half_depth),
     is_hit: @is_jumper_hit,
     is_hurried: @is_hurried,
+    is_stopped: is_stopped,
   )
   slaps
 }

@@ -54,6 +54,9 @@ pub type Jumper {
   pub readonly side: Side = :far,
   pub readonly across: Int = waiting_place(:far),
   pub readonly lift: Size = 0,
+
+  // The player's hand has stopped since she started in, so she'll leave even if it moves again.
+  pub readonly has_seen_stop: Bool = false,
   hop: Hop? = none,
 }
   // Until she has found a gap she stays out, and then she takes just the path that she checked.
@@ -80,8 +83,9 @@ pub fn Jumper.body(self) -> Outline {
   body_at(@across, @lift)
 }
 
-// `is_hurried` says that the ropes are being turned too fast to stay in an arch.
-pub fn Jumper.step(edit self, first: Memory, second: Memory, is_hurried: Bool) {
+// `is_hurried` says that the ropes are being turned too fast to stay in an arch, and `is_stopped`
+// that the player's hand has stopped.
+pub fn Jumper.step(edit self, first: Memory, second: Memory, is_hurried: Bool, is_stopped: Bool) {
   // The only way into the ropes is through a gap that she has just predicted.
   claim if @doing.is_in_play() and not old @doing.is_in_play() {
     old @doing == :waiting
@@ -90,6 +94,7 @@ pub fn Jumper.step(edit self, first: Memory, second: Memory, is_hurried: Bool) {
       and entry.side == old @side
       and is_clear_gap(first, second, entry)
       and not is_hurried
+      and not is_stopped
   }
 
   claim if old @doing is :running_in(entry) {
@@ -99,14 +104,18 @@ pub fn Jumper.step(edit self, first: Memory, second: Memory, is_hurried: Bool) {
   // Once she's rested, she takes the first gap that comes.
   claim every entry: Entry {
     if old @doing == :waiting and old @clock >= rest_ticks and entry.side == old @side {
-      is_hurried or not is_clear_gap(first, second, entry) or @doing == :running_in(entry)
+      is_hurried
+        or is_stopped
+        or not is_clear_gap(first, second, entry)
+        or @doing == :running_in(entry)
     }
   }
 
+  @has_seen_stop = @doing.is_in_play() and (@has_seen_stop or is_stopped)
   match @doing {
-    :waiting => @wait(first, second, is_hurried)
+    :waiting => @wait(first, second, is_hurried or is_stopped)
     :running_in(entry) => @run_in(entry)
-    :jumping(turn) => @jump(turn, first, second, is_hurried)
+    :jumping(turn) => @jump(turn, first, second, is_hurried or @has_seen_stop)
     :looking_for_exit(turn) => @look_for_exit(turn, first, second)
     :hopping_out(turn) => @leave(0, exit_ticks(turn))
     :tripped => @stumble()
@@ -132,11 +141,11 @@ fn Jumper.begin(edit self, doing: Doing) {
   @clock = 0
 }
 
-fn Jumper.wait(edit self, first: Memory, second: Memory, is_hurried: Bool) {
+fn Jumper.wait(edit self, first: Memory, second: Memory, must_stay_out: Bool) {
   proved require @doing == :waiting
 
   @clock += 1
-  if @clock < rest_ticks or is_hurried { return }
+  if @clock < rest_ticks or must_stay_out { return }
   entry = find_gap(first, second, @side) else return
   self = Jumper { doing: :running_in(entry), side: @side, across: @across }
 }
@@ -150,11 +159,11 @@ fn Jumper.run_in(edit self, entry: Entry) {
   @lift = entry.lift(@clock)
 }
 
-fn Jumper.jump(edit self, turn: Turn, first: Memory, second: Memory, is_hurried: Bool) {
+fn Jumper.jump(edit self, turn: Turn, first: Memory, second: Memory, must_leave: Bool) {
   proved require @doing is :jumping(_)
 
   @keep_hopping(turn, first, second)
-  if not is_hurried and trusted_turn(first) is some(latest) and trusted_turn(second) is not none {
+  if not must_leave and trusted_turn(first) is some(latest) and trusted_turn(second) is not none {
     @doing = :jumping(latest)
   } else {
     @begin(:looking_for_exit(turn))

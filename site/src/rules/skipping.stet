@@ -51,13 +51,15 @@ spec fn is_going_well(rope: Memory) -> Bool {
 }
 
 // `is_hit` says that a rope has bounced off her since the last tick. That's a touch, even if the
-// two are apart again by now. `is_hurried` says that the pace is too fast for an arch to last.
+// two are apart again by now. `is_hurried` says that the pace is too fast for an arch to last, and
+// `is_stopped` that the player's hand has stopped.
 pub fn Skipping.tick(
   edit self,
   first: Outline,
   second: Outline,
   is_hit: Bool = false,
   is_hurried: Bool = false,
+  is_stopped: Bool = false,
 ) {
   // Each rope's histories get what was seen of that rope at this tick.
   claim @first.outlines.last() == some(first) and @second.outlines.last() == some(second)
@@ -104,6 +106,7 @@ pub fn Skipping.tick(
       and entry.side == old @jumper.side
       and is_clear_gap(@first, @second, entry)
       and not is_hurried
+      and not is_stopped
   }
 
   // She never runs in on a prediction that the ropes have already left behind.
@@ -111,7 +114,8 @@ pub fn Skipping.tick(
     @first.is_repeating() and @second.is_repeating()
   }
 
-  // From the hundredth tick of her rest, she takes the first gap that comes in unhurried ropes.
+  // From the hundredth tick of her rest, she takes the first gap that comes while the hand is
+  // neither hurried nor stopped.
   claim if old @jumper.doing == :waiting and @jumper.doing == :waiting {
     @jumper.clock == old @jumper.clock + 1 and @jumper.side == old @jumper.side
   }
@@ -122,6 +126,7 @@ pub fn Skipping.tick(
         and entry.side == old @jumper.side {
       @is_touched(first, second, is_hit)
         or is_hurried
+        or is_stopped
         or not is_clear_gap(@first, @second, entry)
         or @jumper.doing == :running_in(entry)
     }
@@ -139,10 +144,19 @@ pub fn Skipping.tick(
     }
   }
 
-  // She starts to leave at the very tick that either rope goes wrong or is hurried, and at no
-  // other.
+  // She doesn't forget a stop for as long as she's in, and each time in starts afresh.
+  claim if @jumper.doing.is_in_play() {
+    @jumper.has_seen_stop
+      == (old @jumper.doing.is_in_play() and (old @jumper.has_seen_stop or is_stopped))
+  }
+
+  // She starts to leave at the very tick that either rope goes wrong or is hurried, or that she has
+  // both landed and seen a stop, and at no other.
   claim if old @jumper.doing is :jumping(_) and not @is_touched(first, second, is_hit) {
-    if is_going_well(@first) and is_going_well(@second) and not is_hurried {
+    if is_going_well(@first)
+        and is_going_well(@second)
+        and not is_hurried
+        and not @jumper.has_seen_stop {
       @jumper.doing is :jumping(_)
     } else {
       @jumper.doing is :looking_for_exit(_) and @jumper.clock == 0
@@ -162,7 +176,7 @@ pub fn Skipping.tick(
 
   @first.note(first)
   @second.note(second)
-  @jumper.step(@first, @second, is_hurried)
+  @jumper.step(@first, @second, is_hurried, is_stopped)
   glance = Glance { ..glance_at(first, second, @jumper.body()), is_hit }
   @tally.observe(glance)
   if glance.has_touch() { @jumper.trip() }
@@ -175,9 +189,10 @@ pub fn Skipping.after(
   second: Outline,
   is_hit: Bool,
   is_hurried: Bool,
+  is_stopped: Bool,
 ) -> Skipping {
   var next = copy self
-  next.tick(first, second, is_hit: is_hit, is_hurried: is_hurried)
+  next.tick(first, second, is_hit: is_hit, is_hurried: is_hurried, is_stopped: is_stopped)
   next
 }
 

@@ -4,10 +4,10 @@ import ./moves { waiting_distance }
 
 type Session { ropes: IdealRopes = IdealRopes(), skipping: Skipping = Skipping() }
 
-fn Session.tick(edit self, turn: Int) {
+fn Session.tick(edit self, turn: Int, is_stopped: Bool = false) {
   @ropes.tick(turn)
   (first, second) = @ropes.outlines()
-  @skipping.tick(first, second)
+  @skipping.tick(first, second, is_stopped: is_stopped)
 }
 
 fn Session.turn_ropes(edit self, turn: Int, times: Int) {
@@ -59,6 +59,31 @@ test "she hops out when the rhythm goes wrong, and keeps her count for when she'
   kept = session.count()
   session.turn_ropes(135, 6)
   expect session.skipping.jumper.doing is :jumping(_) and session.count() > kept
+}
+
+test "she stays out of the steadiest ropes while the hand is stopped" {
+  var session = Session {}
+  for _ in 0..800 {
+    session.tick(100, is_stopped: true)
+    expect session.skipping.jumper.doing == :waiting
+  }
+
+  session.turn_ropes(100, 2)
+  expect session.count() > 0
+}
+
+test "the briefest stop as she runs in has her land and then leave, and she comes back" {
+  var session = Session {}
+  while not session.skipping.jumper.doing.is_in_play() { session.tick(100) }
+  session.tick(100, is_stopped: true)
+  while session.skipping.jumper.doing is :running_in(_) { session.tick(100) }
+  expect session.skipping.jumper.across == 0 and session.skipping.jumper.lift == 0
+  session.tick(100)
+  expect session.skipping.jumper.doing is :looking_for_exit(_)
+  session.turn_ropes(100, 1)
+  expect session.skipping.jumper.doing == :waiting and session.count() > 0
+  session.turn_ropes(100, 4)
+  expect session.skipping.jumper.doing is :jumping(_)
 }
 
 test "a touch anywhere resets the count, and she walks off to wait" {
