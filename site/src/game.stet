@@ -92,6 +92,7 @@ pub fn Game.advance(
   seconds: F64,
 ) -> List<Cue> {
   var cues = List<Cue>()
+  controls.circling.begin_frame(seconds)
   @unspent_seconds += seconds.clamp(0.0, longest_frame)
   while @unspent_seconds >= tick_seconds {
     @unspent_seconds -= tick_seconds

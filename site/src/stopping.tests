@@ -65,7 +65,7 @@ test "she gets out with her count when the taps end, and adds to it when they be
   session.wait(5.0)
   kept = session.game.count()
   expect session.doing() == :waiting and not session.remarks.has(:tripped)
-  expect kept >= at_last_tap > 15 and session.game.yard.shape() == :slack
+  expect kept >= at_last_tap > 15
 
   session.wait(10.0)
   expect session.game.count() == kept
@@ -115,14 +115,13 @@ fn Session.stop(edit self, how: Stop, tempo: F64) {
 test "however and whenever a steady pointer stops, she nearly always gets out with her count" {
   set_time_limit(600s)
   var session = Session(each(RopeKind.heavy, RopeKind.light))
-  (how, tempo) = (each(Stop.all), each(0.7, 1.0, 1.5))
+  (how, tempo) = (each(Stop.all), each(0.7, 1.0, 1.5, -1.5))
   session.circle(tempo, 10.0)
-  var escapes = 0
-  for moment in take moments_of_a_turn(session, tempo, 60) {
-    var stopped = moment
-    expect stopped.doing() is :jumping(_) and stopped.game.count() > 0
-    stopped.stop(how, tempo)
-    if gets_out(stopped) { escapes += 1 }
+  var moments = moments_of_a_turn(session, tempo, 60), escapes = 0
+  for edit moment in moments {
+    expect moment.doing() is :jumping(_) and moment.game.count() > 0
+    moment.stop(how, tempo)
+    if gets_out(moment) { escapes += 1 }
   }
 
   expect escapes >= if how == :within_a_fifth_of_a_second { 54 } else { 57 }
@@ -144,4 +143,134 @@ test "whatever their beat, she nearly always gets out with her count when the ta
   }
 
   expect escapes * 20 >= 48 * 19
+}
+
+test "she gets out of an oval too, on a slow screen or a fast one" {
+  set_time_limit(300s)
+  (frame_rate, tempo) = (each(30.0, 144.0), each(-0.7, 1.5))
+  var session = Session {
+    ..Session(each(RopeKind.heavy, RopeKind.light)),
+    frame_rate,
+    radii: Vec2 { x: 130.0, y: 80.0 },
+  }
+
+  session.circle(tempo, 10.0)
+  expect session.doing() is :jumping(_)
+  expect moments_of_a_turn(session, tempo, 20).count(moment => gets_out(moment)) >= 19
+}
+
+test "she gets out if the hand stops at any point of her run in" {
+  set_time_limit(300s)
+  var session = Session(each(RopeKind.heavy, RopeKind.light))
+  tempo = each(0.7, 1.0, 1.5)
+  while not session.doing().is_in_play() { session.move(tempo) }
+  while session.doing() is :running_in(_) {
+    expect gets_out(session)
+    session.circle(tempo, 0.05)
+  }
+}
+
+// The hand of the player who's drawn, seen along the ropes.
+fn Session.hand(self) -> Vec2 { @game.yard.hand.offset }
+
+test "the turners keep up the swing and her jumps count, just until she's out" {
+  var session = Session(each(RopeKind.heavy, RopeKind.light))
+  tempo = each(0.7, -1.5)
+  while not session.doing().is_in_play() { session.move(tempo) }
+  var steady = copy session
+  session.controls.circling.lift()
+  while session.doing().is_in_play() {
+    expect (session.hand() - steady.hand()).length() < 0.25
+    session.frame()
+    steady.move(tempo)
+  }
+
+  kept = session.game.count()
+  session.wait(0.5)
+  expect kept > 0 and session.game.yard.hand.effort() < 0.1
+  session.wait(20.0)
+  expect session.game.count() == kept and session.doing() == :waiting
+}
+
+test "nobody carries the swing while she's still waiting, and she stays out" {
+  var session = Session(each(RopeKind.heavy, RopeKind.light))
+  session.circle(1.0, 2.0)
+  session.wait(0.2)
+  stopped_at = session.hand().angle()
+  for _ in 0..300 {
+    session.frame()
+    expect session.doing() == :waiting and session.hand().angle().is_near(stopped_at, 0.01)
+  }
+}
+
+test "a pointer that twitches after it stops doesn't keep her from getting out" {
+  set_time_limit(120s)
+  var session = Session(each(RopeKind.heavy, RopeKind.light))
+  session.circle(1.0, 10.0)
+  var moments = moments_of_a_turn(session, 1.0, 20), escapes = 0
+  for edit moment in moments {
+    moment.wait(0.3)
+    moment.controls.circling.move_to(moment.controls.circling.pointer + Vec2 { x: 3.0 })
+    if gets_out(moment) { escapes += 1 }
+  }
+
+  expect escapes >= 19
+}
+
+test "a hand that starts again is answered at once, and she still leaves" {
+  set_time_limit(120s)
+  var session = Session(each(RopeKind.heavy, RopeKind.light))
+  new_tempo = each(1.0, -1.0)
+  session.circle(1.0, 10.0)
+  var moments = moments_of_a_turn(session, 1.0, 20)
+  for edit moment in moments {
+    before = moment.game.count()
+    moment.wait(0.5)
+    moment.circle(new_tempo, 0.15)
+    for _ in 0..60 {
+      was = copy moment.hand()
+      moment.move(new_tempo)
+      expect was.cross(moment.hand()) * new_tempo > 0.0
+    }
+
+    expect not moment.doing().is_in_play()
+    count = moment.game.count()
+    expect if moment.remarks.has(:tripped) { count == 0 } else { count >= before }
+  }
+}
+
+// Whether she runs in and stays in for a minute, with no stop once the hand is under way. `play` is
+// given the number of each frame.
+fn stays_in(take session: Session, play: fn(edit Session, Int)) -> Bool {
+  for frame in 0..session.frames_in(60.0) {
+    play(edit session, frame)
+    if frame > 10 and session.game.yard.is_stopped { return false }
+  }
+
+  session.doing() is :jumping(_)
+    and not session.remarks.has(:leaving)
+    and not session.remarks.has(:tripped)
+}
+
+// A circle of 14 pixels is about the smallest that she'll jump.
+test "small, slow circles are never a stop, on any screen" {
+  set_time_limit(300s)
+  (radius, tempo) = each((30.0, 0.7), (14.0, 0.61))
+  session = Session {
+    ..Session(each(RopeKind.heavy, RopeKind.light)),
+    frame_rate: each(30.0, 60.0, 144.0),
+    radii: Vec2 { x: radius, y: radius },
+  }
+
+  expect stays_in(session, (edit it, _) => it.move(tempo))
+}
+
+test "slow taps are never a stop" {
+  set_time_limit(120s)
+  session = Session { ..Session(each(RopeKind.heavy, RopeKind.light)), frame_rate: 30.0 }
+  frames_apart = each(21, 24)
+  expect stays_in(session, (edit it, frame) => {
+    if frame % frames_apart == 0 { it.controls.tapping.tap() }
+    it.frame()
+  })
 }

@@ -11,9 +11,9 @@ const drift = 2.0
 const forgetting = 0.45
 
 // The pointer is at rest once it has kept within this many pixels of one spot for this many
-// seconds. That's just over the longest frame, so a slow screen doesn't make it seem to rest.
-const rest_radius = 2.0
-const rest_seconds = 0.105
+// seconds. Any longer, and a quick arch would fall in before the turners could carry it.
+const rest_radius = 1.5
+const rest_seconds = 0.06
 
 pub type Circling {
   // These are in pixels on the screen.
@@ -23,6 +23,7 @@ pub type Circling {
   recent_radians: F64 = 0.0,
   spot: Vec2 = Vec2 {},
   seconds_at_spot: F64 = rest_seconds,
+  has_just_moved: Bool = false,
 }
 
 pub fn Circling.new() -> Circling { Circling {} }
@@ -34,7 +35,7 @@ pub fn Circling.move_to(edit self, point: Vec2) {
     @spot = point
   } else if (point - @spot).length() > rest_radius {
     @spot = point
-    @seconds_at_spot = 0.0
+    @has_just_moved = true
   }
 
   (before, after) = (@pointer - @middle, point - @middle)
@@ -50,6 +51,14 @@ pub fn Circling.move_to(edit self, point: Vec2) {
 pub fn Circling.lift(edit self) {
   @is_lifted = true
   @seconds_at_spot = rest_seconds
+  @has_just_moved = false
+}
+
+// A pointer is only heard from between frames, so it hasn't rested in one that it moved for, however
+// slow the screen is.
+pub fn Circling.begin_frame(edit self, seconds: F64) {
+  @seconds_at_spot = if @has_just_moved { 0.0 } else { @seconds_at_spot + seconds }
+  @has_just_moved = false
 }
 
 pub fn Circling.is_at_rest(self) -> Bool { @seconds_at_spot >= rest_seconds }
@@ -62,7 +71,6 @@ pub fn Circling.forget_turns(edit self) { @recent_radians = 0.0 }
 pub fn Circling.tick(edit self, seconds: F64) {
   @middle += (@pointer - @middle) * (drift * seconds)
   @recent_radians *= 1.0 - forgetting * seconds
-  @seconds_at_spot += seconds
 }
 
 // Down the screen is down in the yard, and right is toward the viewer, so both axes are flipped.

@@ -5,7 +5,10 @@ const tick = 0.01
 data Bench { controls: Controls = Controls(), hand: Hand = Hand() }
 
 fn Bench.pass(edit self, ticks: Int, demo: F64? = none) {
-  for _ in 0..ticks { @hand.follow(@controls.next_aim(demo, tick), tick) }
+  for _ in 0..ticks {
+    @controls.circling.begin_frame(tick)
+    @hand.follow(@controls.next_aim(demo, tick), tick)
+  }
 }
 
 // Circles for four seconds, while the middle of the circles moves by `drift` pixels a second.
@@ -77,28 +80,29 @@ test "the demonstration eases to its tempo, whatever the keys do" {
   expect bench.hand.tempo().is_near(3.0, 0.05)
 }
 
-test "a pointer is at rest after a tenth of a second, even if it trembles, and until it moves" {
+test "a pointer is at rest after 60 ms, even if it trembles, and until it moves" {
   var bench = circled(1.0, 80.0)
-  (spot, tremble) = (bench.controls.circling.pointer, each(0.0, 1.0))
+  (spot, tremble) = (bench.controls.circling.pointer, each(0.0, 1.4))
   for i in 0..50 {
-    expect bench.controls.is_stopped() == (i >= 10)
+    expect bench.controls.is_stopped() == (i >= 4)
     bench.controls.circling.move_to(spot + Vec2.at_angle(F64(i) * 2.0) * tremble)
-    bench.pass(1)
+    bench.controls.circling.begin_frame(1.0 / 60.0)
   }
 
-  bench.controls.circling.move_to(spot + Vec2 { x: 3.0 })
+  bench.controls.circling.move_to(spot + Vec2 { x: 2.0 })
+  bench.pass(1)
   expect not bench.controls.is_stopped()
 }
 
 test "lifting a finger stops the hand at once, and putting it down doesn't start it" {
-  var controls = copy circled(1.0, 80.0).controls
-  controls.circling.lift()
-  expect controls.is_stopped()
-  controls.circling.move_to(Vec2 { x: 900.0, y: 700.0 })
-  controls.circling.move_to(Vec2 { x: 901.0, y: 700.0 })
-  expect controls.is_stopped()
-  controls.circling.move_to(Vec2 { x: 904.0, y: 700.0 })
-  expect not controls.is_stopped()
+  var bench = circled(1.0, 80.0)
+  bench.controls.circling.lift()
+  expect bench.controls.is_stopped()
+  for (x, is_stopped) in [(900.0, true), (901.0, true), (902.0, false)] {
+    bench.controls.circling.move_to(Vec2 { x, y: 700.0 })
+    bench.pass(1)
+    expect bench.controls.is_stopped() == is_stopped
+  }
 }
 
 test "the taps have ended a second after the last, wherever the mouse has gone" {

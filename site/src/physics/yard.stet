@@ -4,6 +4,7 @@ import ./hand { Hand }
 import ./material { Loops, Material }
 import ../rules/memory { ticks_per_second }
 import ../rules/moves
+import ./rhythm { Rhythm }
 import ./rope { Rope, Slap, Swing }
 import ./shape { Shape, Shapes }
 import ../rules/skipping { Skipping }
@@ -42,6 +43,7 @@ pub type Yard {
   // Whether the player had stopped their hand, at the last tick.
   pub readonly is_stopped: Bool = false,
   loops: Loops = 1,
+  rhythm: Rhythm = Rhythm(),
   shapes: Shapes = Shapes(),
   seconds_tangled: F64 = 0.0,
 }
@@ -66,13 +68,24 @@ pub spec fn Yard.is_made_of(self, material: Material) -> Bool {
 pub spec fn Yard.follows(self, before: Yard) -> Bool {
   identical(
     @skipping,
-    before.skipping.after(@first.outline(0.15), @second.outline(0.15), @is_jumper_hit, @is_hurried, @is_stopped),
+    before.skipping.after(
+      @first.outline(0.15),
+      @second.outline(0.15),
+      @is_jumper_hit,
+      @is_hurried,
+      @is_stopped,
+    ),
   )
 }
 
-// Moves everything on by one tick, with the player's hand making for `aim`.
+// Moves everything on by one tick, with the player's hand making for `aim`. If they have stopped
+// while she's between the ropes, the turners carry the swing on instead.
 pub fn Yard.tick(edit self, aim: Vec2, is_stopped: Bool = false) -> List<Slap> {
   claim @follows(old self) and @is_stopped == is_stopped
+  claim before Hand.follow(_, goal, _) {
+    identical(goal, aim) or (is_stopped and old @skipping.jumper.doing.is_in_play())
+  }
+
   claim @is_jumper_hit == (keep_out_of_jumper returned true)
   claim @is_hurried == (old @material().loops_at(old @hand.tempo(), old @loops) > 1)
 
@@ -82,9 +95,10 @@ pub fn Yard.tick(edit self, aim: Vec2, is_stopped: Bool = false) -> List<Slap> {
   if not @skipping.jumper.doing.is_in_play() { @loops = loops }
 
   @is_stopped = is_stopped
+  goal = @carry_or_follow(aim)
   @is_jumper_hit = false
   var slaps = List<Slap>()
-  for _ in 0..steps_per_tick { slaps.extend(@step_ropes(aim)) }
+  for _ in 0..steps_per_tick { slaps.extend(@step_ropes(goal)) }
 
   @shapes.measure(@first, @second, tick_seconds)
   @seconds_tangled = if @shape() == :tangle { @seconds_tangled + tick_seconds } else { 0.0 }
@@ -98,6 +112,19 @@ pub fn Yard.tick(edit self, aim: Vec2, is_stopped: Bool = false) -> List<Slap> {
     is_stopped: is_stopped,
   )
   slaps
+}
+
+// Where the hand goes. From a stop until she's out, the turners keep time to the last steady turn, so
+// that they can take it up again if the hand only twitches.
+fn Yard.carry_or_follow(edit self, aim: Vec2) -> Vec2 {
+  jumper = @skipping.jumper
+  if jumper.doing.turn() is some(turn) and (@is_stopped or jumper.has_seen_stop) {
+    carried = @rhythm.repeat(turn)
+    return if @is_stopped { carried } else { aim }
+  }
+
+  @rhythm.follow(aim)
+  aim
 }
 
 // The second hand mirrors the first, going down as it goes up. So the ropes turn opposite ways, and

@@ -36,6 +36,17 @@ pub fn Doing.is_in_play(self) -> Bool {
   self is :running_in(_) | :jumping(_) | :looking_for_exit(_) | :hopping_out(_)
 }
 
+// The length of turn that she's keeping time to, while she's in play.
+pub fn Doing.turn(self) -> Turn? {
+  claim (result is not none) == @is_in_play()
+
+  match self {
+    :running_in(entry) => entry.turn
+    :jumping(turn) | :looking_for_exit(turn) | :hopping_out(turn) => turn
+    else => none
+  }
+}
+
 pub fn Doing.is_caught(self) -> Bool {
   claim result == not (self == :waiting or @is_in_play())
 
