@@ -35,6 +35,7 @@ pub fn Circling.move_to(edit self, point: Vec2) {
     @spot = point
   } else if (point - @spot).length() > rest_radius {
     @spot = point
+    @seconds_at_spot = 0.0
     @has_just_moved = true
   }
 
@@ -51,14 +52,14 @@ pub fn Circling.move_to(edit self, point: Vec2) {
 pub fn Circling.lift(edit self) {
   @is_lifted = true
   @seconds_at_spot = rest_seconds
-  @has_just_moved = false
 }
 
-// A pointer is only heard from between frames, so it hasn't rested in one that it moved for, however
-// slow the screen is.
+// A pointer is only heard from between frames, so it hasn't rested in one that it moved for,
+// however slow the screen is. A coarse clock also gives frames that take no time, and those don't
+// count.
 pub fn Circling.begin_frame(edit self, seconds: F64) {
-  @seconds_at_spot = if @has_just_moved { 0.0 } else { @seconds_at_spot + seconds }
-  @has_just_moved = false
+  if not @has_just_moved { @seconds_at_spot += seconds }
+  if seconds > 0.0 { @has_just_moved = false }
 }
 
 pub fn Circling.is_at_rest(self) -> Bool { @seconds_at_spot >= rest_seconds }

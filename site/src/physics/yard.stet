@@ -114,8 +114,8 @@ pub fn Yard.tick(edit self, aim: Vec2, is_stopped: Bool = false) -> List<Slap> {
   slaps
 }
 
-// Where the hand goes. From a stop until she's out, the turners keep time to the last steady turn, so
-// that they can take it up again if the hand only twitches.
+// Where the hand goes. From a stop until she's out, the turners keep time to the last steady turn,
+// so that they can take it up again if the hand only twitches.
 fn Yard.carry_or_follow(edit self, aim: Vec2) -> Vec2 {
   jumper = @skipping.jumper
   if jumper.doing.turn() is some(turn) and (@is_stopped or jumper.has_seen_stop) {
