@@ -31,7 +31,9 @@ view Page() {
     <div class="bar">
       <RopeChoice/>
       <Gauge/>
-      <div class="actions"><ChalkboardButton/><SoundButton/><DemoButton/></div>
+      <div class="actions">
+        <ChalkboardButton on.open={play.stop_hand()}/><SoundButton/><DemoButton/>
+      </div>
     </div>
     <toasts.ToastList/>
     <tooltips.Tooltips popup_class="tip"/>

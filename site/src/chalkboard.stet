@@ -22,14 +22,17 @@ pub fn chalk_up(game: Game) {
   @saved.change(it => it.add(showing))
 }
 
-pub view ChalkboardButton() {
+pub view ChalkboardButton(on.open) {
   var is_open = false
   live done = Feat.all.count(feat => @saved.value.feats.has(feat))
 
   <button
     aria-label="Chalkboard"
     data-tip="Things to try, and how to play"
-    on.click={@is_open = true}
+    on.click={
+      @is_open = true
+      on.open()
+    }
   >
     <Icon name={icons.list_checks}/>
     <span class="done-count">"{@done}/{Feat.all.size}"</span>
@@ -47,7 +50,8 @@ view Chalkboard() {
   <h2 tabindex="-1" autofocus>"Things to try"</h2>
   <p>
     "Draw circles anywhere in the yard, or tap ← and → to a beat. Your other hand mirrors you, and "
-    "your partner follows the pull. The jumper waits for three steady turns and a clear gap."
+    "your partner follows the pull. The jumper waits for three steady turns and a clear gap. "
+    "You can stop for a rest: the turners keep the ropes going while she hops out with her count."
   </p>
   <ul>
     for feat in Feat.all {

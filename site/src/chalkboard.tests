@@ -1,5 +1,5 @@
 import test_tabs { BrowserTab, css, wait }
-import ./playing { count_on, open_page, tap_keys }
+import ./playing { circle, count_on, open_page, tap_keys }
 
 with test_tabs
 
@@ -50,6 +50,35 @@ test "a shape is chalked up once, even if the browser can't save it" {
   expect tab.texts(css(".done strong")) == ["A smooth arch"]
   tab.click("Back to the ropes")
   expect tab.count(css("dialog")) == 0 and tab.texts(css(".done-count")) == ["1/6"]
+}
+
+test "opening the chalkboard lets her out with her count, and it says that you can rest" {
+  set_time_limit(300s)
+  tab = open_page()
+  tab.click("Take the ropes")
+  circle(tab, 1.0, 11)
+  before = count_on(tab)
+  expect before >= 12
+  tab.press_in("Chalkboard", "enter")
+  expect tab.has_text(css("dialog"), "You can stop for a rest")
+  wait(5s)
+  tab.click("Back to the ropes")
+  expect count_on(tab) >= before and tab.texts(css(".remark")) == ["Turn them for me!"]
+}
+
+test "opening the chalkboard ends the taps at once, and doesn't stop a demonstration" {
+  set_time_limit(120s)
+  tab = open_page()
+  tab.click("Chalkboard")
+  wait(7s)
+  expect count_on(tab) > 0
+  tab.click("Back to the ropes")
+
+  tap_keys(tab, 450ms, 16)
+  tab.press("left")
+  tab.click("Chalkboard")
+  wait(250ms)
+  expect tab.texts(css(".remark")) == ["I'm out!"]
 }
 
 test "two tabs that play at once keep each other's records" {

@@ -56,11 +56,18 @@ pub fn move(event: PointerEvent) {
   if @input.circling.has_gone_round() { set_demo(false) }
 }
 
+// A mouse goes on turning the ropes when its button comes up.
 pub fn release(event: PointerEvent) {
+  if event.touch { leave(event) } else if @held_pointer == event.id { @held_pointer = none }
+}
+
+pub fn leave(event: PointerEvent) {
   if (@held_pointer else event.id) != event.id { return }
   @held_pointer = none
   @input.circling.lift()
 }
+
+pub fn stop_hand() { @input.stop() }
 
 pub fn tap() {
   set_demo(false)

@@ -46,8 +46,8 @@ pub view Stage(children: view()) {
       on.pointerdown={play.press(event)}
       on.pointermove={play.move(event)}
       on.pointerup={play.release(event)}
-      on.pointercancel={play.release(event)}
-      on.pointerleave={play.release(event)}
+      on.pointercancel={play.leave(event)}
+      on.pointerleave={play.leave(event)}
     ></canvas>
     <div class="overlay">children()</div>
   </div>

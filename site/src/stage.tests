@@ -1,3 +1,4 @@
+import math { tau }
 import test_tabs { BrowserTab, TestColor, becomes_true, css, open_blank_tab, role, wait }
 import ./physics/vector { Vec3 }
 import ./playing { circle, count_on, open_page, tap_keys, yard }
@@ -113,6 +114,43 @@ test "an interrupted touch lets the ropes fall, and the next touch picks them up
   tab.finger_down(yard, 640.0, 240.0, finger: 2)
   finger_turns(tab, 2)
   expect not is_at_rest(tab)
+}
+
+test "lifting a finger, or taking the mouse out of the yard, lets her out with her count" {
+  set_time_limit(300s)
+  tab = open_page()
+  tab.click("Take the ropes")
+  if each(true, false) {
+    tab.finger_down(yard, 770.0, 300.0)
+    for frame in 0..12 * 8 {
+      angle = tau * F64(frame) / 12.0
+      tab.finger_move(yard, 700.0 + 70.0 * angle.cos(), 300.0 + 70.0 * angle.sin())
+      wait(1s / 12)
+    }
+
+    tab.finger_up()
+  } else {
+    circle(tab, 1.0, 8)
+    tab.hover(css(".gauge"))
+  }
+
+  before = count_on(tab)
+  wait(3s)
+  expect count_on(tab) >= before > 0
+  expect not is_jumper_at(tab, 0.0) and (is_jumper_at(tab, 1.85) or is_jumper_at(tab, -1.85))
+}
+
+test "letting go of the mouse's button isn't a stop" {
+  set_time_limit(300s)
+  tab = open_page()
+  tab.point_at(yard, 770.0, 300.0)
+  tab.pointer_down()
+  circle(tab, 1.0, 8)
+  before = count_on(tab)
+  tab.point_at(css("main"), 770.0, 300.0)
+  tab.pointer_up()
+  circle(tab, 1.0, 2)
+  expect before > 0 and count_on(tab) == before + 4
 }
 
 test "a key that's held down is only one tap" {
