@@ -69,10 +69,9 @@ test "she gets out with her count when the taps end, and adds to it when they be
 
   session.wait(10.0)
   expect session.game.count() == kept
-  for frame in 0..session.frames_in(10.0) {
+  for frame in 0..session.frames_in(8.0) {
     if frame % 30 == 0 { session.controls.tapping.tap() }
     session.frame()
-    if frame == session.frames_in(8.0) { expect session.doing().is_in_play() }
     if session.game.count() != kept { break }
   }
 

@@ -70,8 +70,10 @@ pub type Jumper {
   pub readonly has_seen_stop: Bool = false,
   hop: Hop? = none,
 }
+  claim @clock >= 0
+
   // Until she has found a gap she stays out, and then she takes just the path that she checked.
-  claim if @doing == :waiting { @across == waiting_place(@side) and @clock >= 0 }
+  claim if @doing == :waiting { @across == waiting_place(@side) }
   claim if @doing is :running_in(entry) {
     0 <= @clock <= entry.landing()
       and @across == entry.across(@clock)

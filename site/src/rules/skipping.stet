@@ -196,6 +196,31 @@ pub fn Skipping.after(
   next
 }
 
+spec fn most_ticks_to_leave(jumper: Jumper) -> Int {
+  match jumper.doing {
+    :running_in(entry) => 189 + entry.landing() - jumper.clock
+    :jumping(_) => 188
+    :looking_for_exit(_) => max(187 - jumper.clock, 87)
+    else => max(86 - jumper.clock, 1)
+  }
+}
+
+// A resting hand can't keep her jumping. It never brings her in, and each tick of it counts down
+// the 2.8 seconds that she has left at most.
+pub proof fn a_resting_hand_lets_her_out(
+  skipping: Skipping,
+  first: Outline,
+  second: Outline,
+  is_hit: Bool,
+  is_hurried: Bool,
+) {
+  spec next = skipping.after(first, second, is_hit, is_hurried, true)
+  claim if next.jumper.doing.is_in_play() {
+    skipping.jumper.doing.is_in_play()
+      and 0 < most_ticks_to_leave(next.jumper) < most_ticks_to_leave(skipping.jumper) <= 336
+  }
+}
+
 fn glance_at(first: Outline, second: Outline, body: Outline) -> Glance {
   claim result.first == sight(first, body) and result.second == sight(second, body)
   claim result.is_airborne == (body.low > 0) and not result.is_hit
