@@ -52,6 +52,23 @@ test "a shape is chalked up once, even if the browser can't save it" {
   expect tab.count(css("dialog")) == 0 and tab.texts(css(".done-count")) == ["1/6"]
 }
 
+test "resting after 30 taps leaves the ropes slack, and earns no tangle" {
+  set_time_limit(300s)
+  tab = open_page()
+  tap_keys(tab, 500ms, 29)
+  tab.press("right")
+  at_last_tap = count_on(tab)
+  for _ in 0..20 {
+    wait(250ms)
+    expect not tab.texts(css(".shape, .remark"))
+      .any(it => it is "Wild tangle" | "What a tangle!" | "Oops!")
+  }
+
+  expect tab.texts(css(".shape")) == ["Slack"] and count_on(tab) >= at_last_tap > 15
+  tab.click("Chalkboard")
+  expect tab.texts(css(".done strong")) == ["A smooth arch"]
+}
+
 test "opening the chalkboard lets her out with her count, and it says that you can rest" {
   set_time_limit(300s)
   tab = open_page()
