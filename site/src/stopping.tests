@@ -2,12 +2,13 @@
 import math { tau }
 import ./controls/controls { Controls }
 import ./game { Game }
+import ./physics/shape { Shape }
 import ./physics/vector { Vec2 }
 import ./remark { Remark }
 import ./rope_kind { RopeKind }
 import ./rules/jumper { Doing }
 
-// A game that's played by hand, and all that she has said in it.
+// A game that's played by hand, with all that she has said in it and the gauge has read.
 data Session {
   game: Game,
   controls: Controls = Controls(),
@@ -17,6 +18,7 @@ data Session {
   radii: Vec2 = Vec2 { x: 70.0, y: 70.0 },
   turns: F64 = 0.0,
   remarks: Set<Remark> = Set(),
+  shapes: Set<Shape> = Set(),
 }
 
 fn Session.new(kind: RopeKind) -> Session { Session { game: Game(kind, false) } }
@@ -24,9 +26,13 @@ fn Session.new(kind: RopeKind) -> Session { Session { game: Game(kind, false) } 
 fn Session.doing(self) -> Doing { @game.yard.skipping.jumper.doing }
 fn Session.frames_in(self, seconds: F64) -> Int { (seconds * @frame_rate).round().to_int_clamped() }
 
+// The chalkboard goes by the gauge, so this covers it too.
+fn Session.has_named_a_tangle(self) -> Bool { @shapes.has(:tangle) or @remarks.has(:tangled) }
+
 fn Session.frame(edit self) {
   _ = @game.advance(edit @controls, 0.0, 1.0 / @frame_rate)
   @remarks.add(@game.effects.remark)
+  @shapes.add(@game.yard.shape())
 }
 
 fn Session.wait(edit self, seconds: F64) {
@@ -95,7 +101,7 @@ fn moments_of_a_turn(take session: Session, tempo: F64, count: Int) -> List<Sess
 fn gets_out(take session: Session) -> Bool {
   before = session.game.count()
   session.wait(4.0)
-  expect not session.doing().is_in_play()
+  expect not session.doing().is_in_play() and not session.has_named_a_tangle()
   is_caught = session.remarks.has(:tripped)
   expect if is_caught { session.game.count() == 0 } else { session.game.count() >= before }
   not is_caught
@@ -200,6 +206,8 @@ test "nobody carries the swing while she's still waiting, and she stays out" {
     session.frame()
     expect session.doing() == :waiting and session.hand().angle().is_near(stopped_at, 0.01)
   }
+
+  expect not session.has_named_a_tangle()
 }
 
 test "a pointer that twitches after it stops doesn't keep her from getting out" {
@@ -235,6 +243,34 @@ test "a hand that starts again is answered at once, and she still leaves" {
     expect not moment.doing().is_in_play()
     count = moment.game.count()
     expect if moment.remarks.has(:tripped) { count == 0 } else { count >= before }
+  }
+}
+
+// She's in after eight seconds of an arch, and not after two, or in two or three loops.
+test "one stop is never a tangle, from any pace and however slowly it comes" {
+  set_time_limit(600s)
+  var session = Session(each(RopeKind.heavy, RopeKind.light))
+  (tempo, seconds) = each((1.0, 2.0), (0.7, 8.0), (-1.0, 8.0), (1.5, 8.0), (2.4, 5.0), (-3.3, 5.0))
+  slowing = each(0.0, 1.0, 3.0, 8.0)
+  session.circle(tempo, seconds)
+  var moments = moments_of_a_turn(session, tempo, 6)
+  for edit moment in moments {
+    moment.wind_down(tempo, slowing)
+    moment.wait(5.0)
+    expect not moment.has_named_a_tangle()
+  }
+}
+
+test "one stop isn't a tangle when the turning starts again, however soon" {
+  set_time_limit(600s)
+  var session = Session(each(RopeKind.heavy, RopeKind.light))
+  (is_by_keys, tempo) = (each(false, true), each(0.8, 1.0, 1.4))
+  if is_by_keys { session.tap(16, 0.5 / tempo) } else { session.circle(tempo, 8.0) }
+  for _ in 0..16 {
+    session.wait(0.35)
+    var resumed = copy session
+    if is_by_keys { resumed.tap(16, 0.5 / tempo) } else { resumed.circle(tempo, 7.0) }
+    expect not resumed.has_named_a_tangle()
   }
 }
 

@@ -86,6 +86,9 @@ pub fn Yard.tick(edit self, aim: Vec2, is_stopped: Bool = false) -> List<Slap> {
     identical(goal, aim) or (is_stopped and old @skipping.jumper.doing.is_in_play())
   }
 
+  // Ropes never come to be called a tangle while the hand is stopped.
+  claim if is_stopped and @shape() == :tangle { old @shape() == :tangle }
+
   claim @is_jumper_hit == (keep_out_of_jumper returned true)
   claim @is_hurried == (old @material().loops_at(old @hand.tempo(), old @loops) > 1)
 
