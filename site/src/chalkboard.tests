@@ -69,6 +69,20 @@ test "resting after 30 taps leaves the ropes slack, and earns no tangle" {
   expect tab.texts(css(".done strong")) == ["A smooth arch"]
 }
 
+test "tapping in bursts, as the chalkboard says, chalks up a tangle, which stays" {
+  set_time_limit(300s)
+  tab = open_page()
+  for _ in 0..8 {
+    tap_keys(tab, 500ms, 4)
+    wait(1.5s)
+  }
+
+  tab.reload()
+  tab.click("Chalkboard")
+  expect tab.texts(css(".done strong")).has("A wild tangle")
+  expect tab.has_text(css("dialog"), "tap in bursts")
+}
+
 test "opening the chalkboard lets her out with her count, and it says that you can rest" {
   set_time_limit(300s)
   tab = open_page()

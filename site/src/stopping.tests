@@ -56,6 +56,15 @@ fn Session.wind_down(edit self, tempo: F64, seconds: F64) {
   for frame in 0..frames { @move(tempo * (1.0 - (F64(frame) + 0.5) / F64(frames))) }
 }
 
+fn Session.head_for(edit self, point: Vec2, seconds: F64) {
+  frames = @frames_in(seconds)
+  step = (point - @controls.circling.pointer) / F64(frames)
+  for _ in 0..frames {
+    @controls.circling.move_to(@controls.circling.pointer + step)
+    @frame()
+  }
+}
+
 // This ends on the last tap.
 fn Session.tap(edit self, times: Int, seconds_apart: F64) {
   for i in 0..times {
@@ -257,6 +266,27 @@ test "one stop is never a tangle, from any pace and however slowly it comes" {
   for edit moment in moments {
     moment.wind_down(tempo, slowing)
     moment.wait(5.0)
+    expect not moment.has_named_a_tangle()
+  }
+}
+
+// The ropes collapse while the pointer is still moving, and may be dropped because she's caught.
+test "winding down, or making straight for the edge of the yard, is never a tangle" {
+  set_time_limit(300s)
+  (kind, tempo) = each((RopeKind.heavy, -0.7), (RopeKind.heavy, -1.5), (RopeKind.light, -1.5))
+  (is_winding_down, seconds) = each((true, 1.5), (true, 3.0), (false, 0.3), (false, 0.8))
+  var session = Session { ..Session(kind), radii: Vec2 { x: 150.0, y: 120.0 } }
+  session.circle(tempo, each(2.0, 9.0))
+  var moments = moments_of_a_turn(session, tempo, 30)
+  for edit moment in moments {
+    if is_winding_down {
+      moment.wind_down(tempo, seconds)
+    } else {
+      moment.head_for(Vec2 { x: 200.0, y: 300.0 }, seconds)
+      moment.controls.circling.lift()
+    }
+
+    moment.wait(1.0)
     expect not moment.has_named_a_tangle()
   }
 }

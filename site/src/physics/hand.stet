@@ -6,9 +6,15 @@ import ./vector { Vec2, ramp }
 const quickness = 32.0
 const feel = 3.5
 
+// A hand that slows is felt sooner, before the ropes have had time to fall.
+const speed_feel = 16.0
+
 pub type Hand {
   // Where it is, as a share of the arm's reach.
   pub readonly offset: Vec2 = Vec2 {},
+
+  // A recent average of how fast it moves, whichever way, in reaches a second.
+  pub readonly speed: F64 = 0.0,
 
   // Recent averages of how fast it goes round the middle of its reach, and how far out it is. Both
   // are weighted by the square of the radius, so a hand near the middle hardly counts.
@@ -24,6 +30,7 @@ pub fn Hand.follow(edit self, aim: Vec2, seconds: F64) {
   spin = @offset.cross(next).atan2(@offset.dot(next).abs()) / seconds
   @sweep += (spin * radius_squared - @sweep) * feel * seconds
   @spread += (radius_squared - @spread) * feel * seconds
+  @speed += ((next - @offset).length() / seconds - @speed) * speed_feel * seconds
   @offset = next
 }
 

@@ -24,25 +24,35 @@ const slowest_wobble = 0.5
 // How quickly the measurements follow the rope, per second.
 const attention = 4.0
 
-// A tangle keeps its name for this many seconds after it comes undone, so that it doesn't flicker.
-const tangle_lingers = 0.6
+// A twist is taken to last this many seconds after it comes undone, so that a name doesn't flicker.
+const twist_lingers = 0.6
 
-pub type Shapes { strengths: [F64; 3] = [0.0; 3], speed: F64 = 0.0, tangle_left: F64 = 0.0 }
+pub type Shapes {
+  strengths: [F64; 3] = [0.0; 3],
+  speed: F64 = 0.0,
+  twist_left: F64 = 0.0,
+  is_tangled: Bool = false,
+}
 
 pub fn Shapes.new() -> Shapes { Shapes {} }
 
-pub fn Shapes.measure(edit self, first: Rope, second: Rope, seconds: F64) {
+// A twist becomes a tangle when `can_tangle` says so, and stays one until it comes undone.
+pub fn Shapes.measure(edit self, first: Rope, second: Rope, can_tangle: Bool, seconds: F64) {
   for i in 0..whirls.size {
     @strengths[i] += (whirl_of(first, i + 1) - @strengths[i]) * attention * seconds
   }
 
   speed = first.beads.sum(bead => bead.velocity.length()) / F64(first.beads.size)
   @speed += (speed - @speed) * attention * seconds
-  @tangle_left = if are_wound(first, second) { tangle_lingers } else { @tangle_left - seconds }
+  @twist_left = if are_wound(first, second) { twist_lingers } else { @twist_left - seconds }
+  @is_tangled = @is_twisted() and (@is_tangled or can_tangle)
 }
 
+pub fn Shapes.is_twisted(self) -> Bool { @twist_left > 0.0 }
+pub fn Shapes.is_whirling(self) -> Bool { whirls.has(@current()) }
+
 pub fn Shapes.current(self) -> Shape {
-  if @tangle_left > 0.0 { return :tangle }
+  if @is_tangled { return :tangle }
   var shape = if @speed < slowest_wobble { Shape.slack } else { Shape.wobble }
   var strongest = weakest_arch
   for i, strength in @strengths {

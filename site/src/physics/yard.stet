@@ -8,6 +8,7 @@ import ./rhythm { Rhythm }
 import ./rope { Rope, Slap, Swing }
 import ./shape { Shape, Shapes }
 import ../rules/skipping { Skipping }
+import ./stops { Stops }
 import ./vector { Vec2 }
 
 pub const tick_seconds = 1.0 / F64(ticks_per_second)
@@ -25,8 +26,8 @@ const trail = 0.35
 // Anything softer than this, in meters a second, is a rope lying down and not a slap.
 const softest_slap = 1.0
 
-// After this many seconds the turners shake a tangle out, and the ropes slip free of each other.
-const longest_tangle = 3.0
+// After this many seconds the turners shake a twist out, and the ropes slip free of each other.
+const longest_twist = 3.0
 
 pub type Yard {
   pub readonly hand: Hand = Hand(),
@@ -45,7 +46,8 @@ pub type Yard {
   loops: Loops = 1,
   rhythm: Rhythm = Rhythm(),
   shapes: Shapes = Shapes(),
-  seconds_tangled: F64 = 0.0,
+  stops: Stops = Stops(),
+  seconds_twisted: F64 = 0.0,
 }
   // The turners never swing for more than one loop while she's between them.
   claim if @skipping.jumper.doing.is_in_play() { @loops == 1 }
@@ -103,8 +105,11 @@ pub fn Yard.tick(edit self, aim: Vec2, is_stopped: Bool = false) -> List<Slap> {
   var slaps = List<Slap>()
   for _ in 0..steps_per_tick { slaps.extend(@step_ropes(goal)) }
 
-  @shapes.measure(@first, @second, tick_seconds)
-  @seconds_tangled = if @shape() == :tangle { @seconds_tangled + tick_seconds } else { 0.0 }
+  // Ropes that were dropped because she's caught aren't being whipped up, whatever the hand does.
+  is_whipped = @stops.tick(@hand, is_stopped, @shapes, tick_seconds)
+  can_tangle = is_whipped and not @skipping.jumper.doing.is_caught()
+  @shapes.measure(@first, @second, can_tangle, tick_seconds)
+  @seconds_twisted = if @shapes.is_twisted() { @seconds_twisted + tick_seconds } else { 0.0 }
 
   half_depth = F64(moves.half_width) / 1000.0
   @skipping.tick(
@@ -149,7 +154,7 @@ fn Yard.step_ropes(edit self, aim: Vec2) -> List<Slap> {
 }
 
 fn Yard.collide(edit self) {
-  if @seconds_tangled < longest_tangle { keep_ropes_apart(edit @first, edit @second) }
+  if @seconds_twisted < longest_twist { keep_ropes_apart(edit @first, edit @second) }
 
   // As she walks off she steps over the ropes, and doesn't drag them with her.
   if @skipping.jumper.doing is :walking_off(_) { return }
