@@ -200,10 +200,12 @@ test "the turners keep up the swing and her jumps count, just until she's out" {
   }
 
   kept = session.game.count()
+  session.remarks = Set()
   session.wait(0.5)
   expect kept > 0 and session.game.yard.hand.effort() < 0.1
   session.wait(20.0)
   expect session.game.count() == kept and session.doing() == :waiting
+  expect session.remarks.all(remark => remark is :leaving | :start_turning)
 }
 
 test "nobody carries the swing while she's still waiting, and she stays out" {
