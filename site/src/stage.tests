@@ -5,10 +5,14 @@ import ./playing { circle, count_on, open_page, tap_keys, yard }
 
 with test_tabs
 
+fn camera_of(tab: BrowserTab) -> Camera {
+  box = tab.bounding_box(yard)
+  Camera(box.width, box.height)
+}
+
 // The color that's drawn at a place in the yard.
 fn color_of(tab: BrowserTab, place: Vec3) -> TestColor {
-  box = tab.bounding_box(yard)
-  point = Camera(box.width, box.height).project(place)
+  point = camera_of(tab).project(place)
   tab.color_at(yard, point.x, point.y)
 }
 
@@ -49,6 +53,16 @@ test "she's drawn in the middle while she jumps, and back at the side after a tr
   expect count_on(tab) == 0 and tab.texts(css(".remark")) == ["Oops!"]
   wait(5s)
   expect not is_jumper_at(tab, 0.0) and (is_jumper_at(tab, 1.85) or is_jumper_at(tab, -1.85))
+}
+
+test "the hint leaves her feet in view when she waits on the near side" {
+  set_time_limit(300s)
+  tab = open_page()
+  tab.click("Take the ropes")
+  circle(tab, -1.0, 6)
+  wait(4s)
+  expect is_jumper_at(tab, -1.85)
+  expect camera_of(tab).project(Vec3 { z: -1.85 }).y < tab.bounding_box(css(".hint")).y
 }
 
 test "circles that pass under a toast go on turning the ropes" {
