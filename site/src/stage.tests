@@ -1,6 +1,10 @@
 import math { tau }
-import test_tabs { BrowserTab, TestColor, becomes_true, css, open_blank_tab, role, wait }
+import test_tabs {
+  BoundingBox, BrowserTab, TestColor, becomes_true, css, open_blank_tab, role, wait,
+}
+import ./game { Game }
 import ./physics/vector { Vec3 }
+import ./picture/cast
 import ./playing { circle, count_on, open_page, tap_keys, yard }
 
 with test_tabs
@@ -63,6 +67,35 @@ test "the hint leaves her feet in view when she waits on the near side" {
   wait(4s)
   expect is_jumper_at(tab, -1.85)
   expect camera_of(tab).project(Vec3 { z: -1.85 }).y < tab.bounding_box(css(".hint")).y
+}
+
+// The part of the screen that's taken by a child who has a foot at this place.
+fn box_above(camera: Camera, foot: Vec3) -> BoundingBox {
+  (sole, meter) = (camera.project(foot), camera.scale_at(foot))
+  BoundingBox {
+    x: sole.x - 0.3 * meter,
+    y: sole.y - 1.6 * meter,
+    width: 0.6 * meter,
+    height: 1.63 * meter,
+  }
+}
+
+test "neither hint covers a child, wherever she is and whatever the window" {
+  set_time_limit(300s)
+  tab = open_page()
+  if each(false, true) { tab.click("Take the ropes") }
+  game = Game(:heavy, false)
+  turners = [cast.player(game.yard), cast.partner(game.yard)]
+  feet = turners.flat_map(turner => turner.feet[..])
+    + List.filled_by(21, i => Vec3 { z: F64(i) * 0.2 - 2.0 })
+  for width in [320, 390, 481, 568, 667, 864, 900, 1280, 1920] {
+    for height in [280, 375, 480, 482, 600, 844, 1080] {
+      tab.resize(width, height)
+      (camera, hint) = (camera_of(tab), tab.bounding_box(css(".hint")))
+      expect not feet.any(foot => box_above(camera, foot).overlaps(hint))
+      expect hint.y > 0.0 and hint.y + hint.height < camera.height
+    }
+  }
 }
 
 test "circles that pass under a toast go on turning the ropes" {
