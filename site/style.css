@@ -86,7 +86,19 @@ h1 span {
   animation: land 0.25s ease-out;
 }
 
-.best { display: block }
+.best {
+  display: block;
+  width: fit-content;
+  margin-inline: auto -0.5rem;
+  padding-inline: 0.5rem;
+}
+
+/* The sun and the lights can be behind these. */
+.best,
+.rhyme {
+  border-radius: 2rem;
+  background: rgb(29 23 51 / 0.6);
+}
 
 .toasts { --toasts-inset: 7.5rem 1rem auto auto }
 
@@ -109,6 +121,7 @@ h1 span {
   top: 1.5rem;
   left: 50%;
   margin: 0;
+  padding: 0.2rem 0.8rem;
   color: rgb(255 243 224 / 0.5);
   font: italic 700 clamp(1.1rem, 2.2vw, 2rem) / 1.2 Georgia, "Times New Roman", serif;
   text-shadow: 0 1px 8px rgb(29 23 51 / 0.6);
@@ -119,21 +132,27 @@ h1 span {
 .rhyme .sung { color: var(--chalk) }
 .rhyme .now { color: #ffd36b }
 
-.hint {
+/* The camera measures this strip, and keeps the children above it. The hint can't get out of it. */
+.hint-room {
   position: absolute;
-  bottom: 1rem;
-  left: 50%;
+  inset: auto 0 0;
   display: flex;
-  width: max-content;
+  height: 4.1rem;
+  align-items: end;
+  justify-content: center;
+  overflow: hidden;
+}
+
+.hint {
+  display: flex;
   max-width: 94%;
   gap: 0.85rem;
   align-items: center;
-  margin: 0;
+  margin: 0 0 0.6rem;
   padding: 0.6rem 1.2rem 0.6rem 0.8rem;
   border-radius: 2rem;
   background: rgb(29 23 51 / 0.82);
   line-height: 1.3;
-  transform: translateX(-50%);
 }
 
 .hint small {
@@ -211,16 +230,10 @@ h1 span {
 
   .rhyme {
     top: 5.2rem;
-    padding: 0.2rem 0.8rem;
-    border-radius: 1rem;
-    background: rgb(29 23 51 / 0.6);
     font-size: clamp(0.95rem, 4vw, 1.5rem);
   }
 
-  .hint {
-    bottom: 0.6rem;
-    font-size: 0.875rem;
-  }
+  .hint { font-size: 0.875rem }
 
   .bar {
     flex-wrap: wrap;
@@ -241,6 +254,11 @@ h1 span {
   .demo { flex: 1 }
 }
 
+/* On an upright phone, the hint's lines wrap. */
+@media (max-width: 32rem) {
+  .hint-room { height: 6.25rem }
+}
+
 /* A phone on its side has no height to spare, so everything keeps to the edges. */
 @media (max-height: 30rem) {
   h1 {
@@ -258,16 +276,19 @@ h1 span {
   .count { font-size: 1.7rem }
   .rhyme { top: 0.3rem }
 
+  .hint-room { height: 2.6rem }
+
   .hint {
-    right: 0.5rem;
-    bottom: 0.4rem;
-    left: auto;
     gap: 0.6rem;
-    max-width: 10rem;
-    padding: 0.5rem 0.7rem;
-    border-radius: 1rem;
+    margin-bottom: 0.2rem;
+    padding: 0.2rem 0.8rem 0.2rem 0.5rem;
     font-size: 0.75rem;
-    transform: none;
+  }
+
+  .orbit {
+    width: 1.4rem;
+    height: 1.4rem;
+    margin: 0.2rem;
   }
 
   .hint .keys { display: none }

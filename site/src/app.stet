@@ -25,7 +25,7 @@ view Page() {
       <h1>"Turning the " <span>"Long Ropes"</span></h1>
       <Score/>
       <Rhyme/>
-      <Hint/>
+      <div class="hint-room"><Hint/></div>
       <p class="sr-only remark" role="status">{play.remark.words}</p>
     </Stage>
     <div class="bar">

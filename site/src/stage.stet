@@ -1,5 +1,6 @@
 // The two canvases: one for the scenery, and one over it for everything that moves.
 import browser
+import page
 import ./picture/backdrop { paint_backdrop }
 import ./picture/camera { Camera }
 import ./picture/pen { Pen }
@@ -8,7 +9,9 @@ import ./picture/scene { draw_scene }
 import ./play
 
 fn camera_for(canvas: HTMLCanvasElement) -> Camera {
-  Camera(F64(max(canvas.client_width, 100)), F64(max(canvas.client_height, 100)))
+  hint_room = page.rect(".hint-room")?.height else 0.0
+  height = max(F64(canvas.client_height), hint_room + 100.0)
+  Camera(F64(max(canvas.client_width, 100)), height, hint_room: hint_room)
 }
 
 fn keep_backdrop_painted(canvas: HTMLCanvasElement) {

@@ -11,7 +11,7 @@ with test_tabs
 
 fn camera_of(tab: BrowserTab) -> Camera {
   box = tab.bounding_box(yard)
-  Camera(box.width, box.height)
+  Camera(box.width, box.height, hint_room: tab.bounding_box(css(".hint-room")).height)
 }
 
 // The color that's drawn at a place in the yard.
@@ -93,7 +93,8 @@ test "neither hint covers a child, wherever she is and whatever the window" {
       tab.resize(width, height)
       (camera, hint) = (camera_of(tab), tab.bounding_box(css(".hint")))
       expect not feet.any(foot => box_above(camera, foot).overlaps(hint))
-      expect hint.y > 0.0 and hint.y + hint.height < camera.height
+      expect hint.y >= tab.bounding_box(css(".hint-room")).y
+        and hint.y + hint.height < camera.height
     }
   }
 }

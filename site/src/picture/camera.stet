@@ -27,8 +27,9 @@ pub data Camera {
 }
 
 // On a narrow screen the camera swings round to look along the ropes, so that they stay large,
-// and leaves room below them for a thumb to circle in.
-pub fn Camera.new(width: F64, height: F64) -> Camera {
+// and leaves room below them for a thumb to circle in. On any screen, everyone keeps above the
+// bottom `hint_room` pixels.
+pub fn Camera.new(width: F64, height: F64, hint_room: F64 = 0.0) -> Camera {
   wideness = ramp(width / height, 0.6, 1.4)
   yaw = (52.0 - 27.0 * wideness).to_radians()
   var camera = Camera {
@@ -40,13 +41,11 @@ pub fn Camera.new(width: F64, height: F64) -> Camera {
 
   (least, most) = bounds_of(landmarks.map(place => camera.project(place)))
   size = most - least
-  zoom = min(0.95 * width / size.x, 0.8 * height / size.y)
+  zoom = min(0.95 * width / size.x, min(0.8 * height, 0.95 * (height - hint_room)) / size.y)
   spare_height = height - size.y * zoom
+  sky = min(spare_height * (0.56 + 0.28 * wideness), spare_height - hint_room)
   camera.focal_length = zoom
-  camera.center = Vec2 {
-    x: width / 2.0 - (least.x + most.x) / 2.0 * zoom,
-    y: spare_height * (0.56 + 0.28 * wideness) - least.y * zoom,
-  }
+  camera.center = Vec2 { x: width / 2.0 - (least.x + most.x) / 2.0 * zoom, y: sky - least.y * zoom }
 
   camera
 }

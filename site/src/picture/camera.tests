@@ -1,10 +1,11 @@
 type Pixels = Int where 200 <= it <= 4000
 
-test "the whole game is in view on any screen" (width: Pixels, height: Pixels) {
-  camera = Camera(F64(width), F64(height))
+test "the whole game is in view on any screen, and above the hint" (width: Pixels, height: Pixels) {
+  hint_room = each(0.0, 42.0, 100.0)
+  camera = Camera(F64(width), F64(height), hint_room: hint_room)
   for place in landmarks {
     point = camera.project(place)
-    expect 0.0 < point.x < F64(width) and 0.0 < point.y < F64(height)
+    expect 0.0 < point.x < F64(width) and 0.0 < point.y < F64(height) - hint_room + 0.001
   }
 }
 
