@@ -54,11 +54,11 @@ pub fn Circling.lift(edit self) {
   @seconds_at_spot = rest_seconds
 }
 
-// A pointer is only heard from between frames, so it hasn't rested in one that it moved for,
-// however slow the screen is. A coarse clock also gives frames that take no time, and those don't
-// count.
+// A pointer is only heard from between frames, and can miss one. So however slow the screen is, a
+// rest takes two frames without a move. A coarse clock also gives frames that take no time, and
+// those don't count.
 pub fn Circling.begin_frame(edit self, seconds: F64) {
-  if not @has_just_moved { @seconds_at_spot += seconds }
+  if not @has_just_moved { @seconds_at_spot += min(seconds, rest_seconds / 2.0) }
   if seconds > 0.0 { @has_just_moved = false }
 }
 

@@ -94,10 +94,10 @@ test "a pointer is at rest after 60 ms, even if it trembles, and until it moves"
   expect not bench.controls.is_stopped()
 }
 
-test "a pointer that moves for every frame is never at rest, however the frames are timed" {
+test "a pointer that moves for every other frame is never at rest, however the frames are timed" {
   var circling = Circling()
   circling.move_to(Vec2 {})
-  frames: List<F64> = each([0.25], [0.0, 0.0, 0.1, 0.0], [0.3, 0.002])
+  frames: List<F64> = each([0.25], [0.0, 0.0, 0.1, 0.0], [0.3, 0.002], [0.004, 0.079])
   for x in 1..10 {
     circling.move_to(Vec2 { x: 5.0 * F64(x) })
     for seconds in frames {
