@@ -154,6 +154,13 @@ test "she nearly always gets out when the ropes wind down sooner" {
   expect not found.has(:still_in) and found.count(ending => ending == :got_out) >= 54
 }
 
+// That's too slow to be told from a ragged hand in time, and too quick for her to leave by herself.
+test "she gets out at least half the time when the hand takes most of a second to stop" {
+  set_time_limit(120s)
+  found = endings(each(RopeKind.heavy, RopeKind.light), 0.0, each(0.4, 0.7, 1.0))
+  expect not found.has(:still_in) and found.count(ending => ending == :got_out) >= 30
+}
+
 // This is the limit that README.md warns of. If she gets better, say so there.
 test "a sudden reversal usually catches her, and she never stays in" {
   set_time_limit(120s)

@@ -126,13 +126,9 @@ pub fn Yard.tick(edit self, aim: Vec2, is_stopped: Bool = false) -> List<Slap> {
 // so that they can take it up again if the hand only twitches.
 fn Yard.carry_or_follow(edit self, aim: Vec2) -> Vec2 {
   jumper = @skipping.jumper
-  if jumper.doing.turn() is some(turn) and (@is_stopped or jumper.has_seen_stop) {
-    carried = @rhythm.repeat(turn)
-    return if @is_stopped { carried } else { aim }
-  }
-
-  @rhythm.follow(aim)
-  aim
+  turn = if @is_stopped or jumper.has_seen_stop { jumper.doing.turn() } else { none }
+  carried = @rhythm.keep_time(aim, turn) else return aim
+  if @is_stopped { carried } else { aim }
 }
 
 // The second hand mirrors the first, going down as it goes up. So the ropes turn opposite ways, and
