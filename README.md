@@ -8,6 +8,7 @@ jumper watches your rhythm, runs in when it looks steady, and hops out when it g
   tap ← and → to a beat, at two taps to a turn.
 - About one turn a second makes an arch that she'll jump. Hurry, and it breaks into two loops and
   then three. Keep changing direction, or tap in short bursts, and the ropes tangle.
+- You can stop for a rest. The turners keep the swing going while she hops out with her count.
 - Heavy rope bellies out further, pulls your partner harder and breaks sooner than light cord.
 - The page opens on a demonstration, whose pace you set by dragging the dot on the gauge. The
   chalkboard has things to try and your best counts, which stay in your browser. Sound starts off.
@@ -17,15 +18,6 @@ It's written in Stet, whose pages are experimental. It has only been tried in Ch
     stet run --watch                    # serves it at http://127.0.0.1:8080
     stet prove --thorough               # proves the claims
     stet test --thorough --scripts      # runs the tests, many of them in Chromium
-
-## Questions for the owner
-
-- **Should she always get out when the ropes stop dead or reverse?** Today she's usually caught, and
-  loses her count. The turners could carry the swing on until she's out, as they do with a hurried
-  arch, but the ropes would then ignore your hand for up to a second or two.
-- **Should a hurried arch wait for her?** Today it does, so the second loop can come a second or
-  two late. If it broke at once, a pace that creeps up would always catch her.
-- **Should hopping out end her count?** Today only a touch does.
 
 ## The rules
 
@@ -53,8 +45,8 @@ she lands in the middle or is touched. A gap is clear when all of these hold:
 It's proved that she predicts from where each rope's box really was, in order, and from its real
 last three turns. A turn ends when the box crosses the line between the turners below 33 cm, unless
 it's bouncing back within a sixth of a second. It's also proved that, once she has rested, she takes
-the first clear gap unless she's touched or your pace calls for a second loop. A prediction can be
-wrong, since you can change your mind.
+the first clear gap unless she's touched, your hand is stopped or your pace calls for a second loop.
+A prediction can be wrong, since you can change your mind.
 
 **A jump counts once when a rope passes completely under both feet.** It's proved that the count
 goes up by one just when a rope goes from one side of her to the other, beneath her all the way, in
@@ -66,9 +58,24 @@ touch, that nothing else in a game lowers it, and that nothing else trips her.
 
 **She hops out when it goes wrong.** It's proved that, while she's jumping, she starts to leave just
 when a rope's turns differ by more than 26%, leave her range or are overdue, when the rope is over
-98 cm from where she expected it, or when your pace calls for a second loop. Unless she's touched,
-she's then back in her place within 1.6 seconds. It's also proved that the turners are set for
-one loop whenever she's in. That the ropes then keep to one arch is only tested.
+98 cm from where she expected it, when your pace calls for a second loop, or when your hand has
+stopped since she started in, even if it has moved again. Unless she's touched, she's then back in
+her place within 1.6 seconds, with her count. It's also proved that the turners are set for one loop
+whenever she's in, so a hurried arch waits for her. That the ropes then keep to one arch is only
+tested.
+
+**The turners carry the swing only while your hand is stopped and she's between the ropes.** They
+repeat your last steady turn until she's out or caught, and then let the ropes drop. Your hand has
+stopped:
+
+- a second after the last tap, unless the pointer is moving
+- when your finger lifts, the mouse leaves the yard or the chalkboard opens
+- when the pointer is **at rest: within 1.5 pixels of one spot for 60 ms,** and at least two frames
+
+It's proved that at every other tick the hand that's drawn makes for where you aim it. It's also
+proved that a stopped hand never brings her in, and that she's out or caught within 2.8 seconds of
+it, so resting can't run up a count. The rules above hold on a carried swing as on any other.
+Telling that your hand has stopped, and the swing that they carry, are only tested.
 
 She isn't sure to get out untouched, and that part is only tested. This is what you can count on,
 with either rope, when she's jumping at one turn a second and you change the pace of a mouse. Each
@@ -81,9 +88,20 @@ row is tried at 60 moments of a turn. From other paces it can go worse.
 | slow to 0.5 over three seconds | gets out at least nine times in ten |
 | speed up to 1.4 over one second, or to 2.4 over three | gets out, every time |
 | creep up to 2.4 over 14 seconds | gets out, every time |
-| stop dead, or reverse at once | is usually caught |
+| stop dead, lift your finger or leave the yard | gets out at least 19 times in 20 |
+| come to rest within a fifth of a second | gets out at least nine times in ten |
+| come to rest over 0.4 to 1 second | gets out at least half the time |
+| reverse at once | is usually caught |
 
-The ropes stop dead a second after the last tap of a key, so that usually catches her too.
+The rows for stopping dead and within a fifth of a second are also tried at 0.7 and 1.5 turns a
+second, and hold there too. When the taps end, over beats in that range, she gets out at least 19
+times in 20.
+
+**One stop is never a tangle.** Ropes often take a twist as they drop. It's proved that they never
+come to be called a tangle while your hand is stopped. It's only tested that they aren't called one
+as you slow to a stop, or as you start again after a single stop. Stopping again within five seconds
+makes a burst, and starting after that can earn it. So can a twist that a trip leaves, if you keep
+turning.
 
 **The records are earned.** It's proved that a game's best is the highest count that it reached.
 Adding a game to the records raises that rope's best to it, and never lowers a best, loses a feat or
@@ -107,20 +125,20 @@ panics. No rule relies on a check at run time. These are only tested:
 - When she takes off once she's in, measuring how far a rope is from where she expected it, which
   way she leaves, and walking off after a trip.
 - That the page chalks up the game that's being played and saves it, even from two tabs at once.
-- The pointer, fingers and keys, and what the page shows.
+- The pointer, fingers and keys, and what the page shows, including that the hint covers nobody.
 
 The tests check when each sound is due, and that playing them breaks nothing. Nobody has listened to
 them, and the feel was tuned with simulated hands.
 
 ## Where the brief was silent
 
-- If she hops out untouched, she keeps her count for when she comes back.
 - Changing the rope, or changing between the demonstration and your own hand, starts a new game.
 - A rope has to slow a little below the pace at which it broke before its loops join up again.
-- If you hurry while she's in, the turners hold the arch until she has hopped out or been caught.
+- Letting go of the mouse's button isn't a stop, and the chalkboard doesn't stop a demonstration.
+- The hint has a strip at the foot of the yard, and the camera keeps the children above it.
 - Toasts and tooltips let the mouse through to the yard, so a toast can't be dismissed. It goes by
   itself after four seconds.
-- The turners let the ropes drop while she's caught, and shake out a tangle after three seconds.
+- The turners let the ropes drop while she's caught, and shake out any twist after three seconds.
 - Each rope is a chain of beads with gravity, drag and collisions, and the partner's hand is a
   weight on a spring. But a real turner feels the rope and a pointer can't, so the beads are also
   nudged toward the whirl that your pace calls for. The paces at which a rope breaks are chosen for
