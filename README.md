@@ -11,7 +11,9 @@ jumper watches your rhythm, runs in when it looks steady, and hops out when it g
 - You can stop for a rest. The turners keep the swing going while she hops out with her count.
 - Heavy rope bellies out further, pulls your partner harder and breaks sooner than light cord.
 - The page opens on a demonstration, whose pace you set by dragging the dot on the gauge. The
-  chalkboard has things to try and your best counts, which stay in your browser. Sound starts off.
+  chalkboard has things to try and your bests, which stay in your browser. Sound starts off.
+- There are two games. In **Rhyme,** which the page opens on, she skips to a rhyme at any pace you
+  like. In **Pepper,** the pace is called and keeps rising, and there's a beat to follow.
 
 It's written in Stet, whose pages are experimental. It has only been tried in Chromium.
 
@@ -103,6 +105,28 @@ as you slow to a stop, or as you start again after a single stop. Stopping again
 makes a burst, and starting after that can earn it. So can a twist that a trip leaves, if you keep
 turning.
 
+**In Pepper, a point comes only from a counted jump at the called pace, with your hand moving.**
+The points set the call.
+
+| Points | Call | Turns a second |
+|-|-|-|
+| 0 | Salt | 0.9 |
+| 12 | Mustard | 1.1 |
+| 24 | Vinegar | 1.3 |
+| 36 | Pepper | 1.5 |
+| 48, light cord only | Chili | 1.7 |
+| 60, light cord only | Red hot | 1.9 |
+
+A counted jump scores one point if the jumped rope's latest turn was within 0.08 turns a second of
+the call from before that jump. Any other jump costs nothing, and gets "Faster" or "Slower". While
+your hand is stopped, a jump gets neither a point nor a word. Hopping out keeps the points, and a
+touch sets them to zero, so they never exceed the count.
+
+The beat is a mark that goes round, and pulses twice a turn. It eases up to a new call over two
+seconds, and drops at once after a touch. A hand that follows it exactly, by circles or taps, takes
+her through every call without her leaving. The chalkboard keeps the best points for each rope, and
+48 of them earn "Salt to pepper". Pepper's jumps and shapes count toward the other records too.
+
 **The records are earned.** It's proved that a game's best is the highest count that it reached.
 Adding a game to the records raises that rope's best to it, and never lowers a best, loses a feat or
 credits the other rope. It adds a feat just when that game has reached 24 or 100 jumps, or has kept
@@ -132,10 +156,12 @@ them, and the feel was tuned with simulated hands.
 
 ## Where the brief was silent
 
-- Changing the rope, or changing between the demonstration and your own hand, starts a new game.
+- Changing the game or the rope, or changing between the demonstration and your own hand, starts a
+  new game.
 - A rope has to slow a little below the pace at which it broke before its loops join up again.
 - Letting go of the mouse's button isn't a stop, and the chalkboard doesn't stop a demonstration.
-- The hint has a strip at the foot of the yard, and the camera keeps the children above it.
+- The hint has a strip at the foot of the yard, and the camera keeps the children above it. While it
+  shows, your turner is marked "You".
 - Toasts and tooltips let the mouse through to the yard, so a toast can't be dismissed. It goes by
   itself after four seconds.
 - The turners let the ropes drop while she's caught, and shake out any twist after three seconds.
