@@ -30,6 +30,11 @@ pub spec fn Skipping.is_new(self) -> Bool {
     and @second.seen.is_empty()
 }
 
+// What she remembers of the rope that she cleared in her latest counted jump.
+pub fn Skipping.jumped_rope(self) -> read Memory {
+  if @tally.has_jumped_first { @first } else { @second }
+}
+
 pub spec fn Skipping.is_touched(self, first: Outline, second: Outline, is_hit: Bool) -> Bool {
   is_hit or not first.is_clear_of(@jumper.body(), 0) or not second.is_clear_of(@jumper.body(), 0)
 }
@@ -83,10 +88,10 @@ pub fn Skipping.tick(
         or (old @tally).sees_a_pass(glance_at(first, second, @jumper.body()))
         or @is_touched(first, second, is_hit)))
 
-  // She never gets a point for a rope that she didn't jump.
+  // The count never rises for a rope that she didn't jump, and `jumped_rope` is the one that she
+  // did.
   claim if @tally.count > old @tally.count {
-    came_out_from_under(@first, old @jumper.body(), @jumper.body())
-      or came_out_from_under(@second, old @jumper.body(), @jumper.body())
+    came_out_from_under(@jumped_rope(), old @jumper.body(), @jumper.body())
   }
 
   // A touch catches her, and nothing else does.

@@ -60,6 +60,9 @@ pub type Tally {
 
   // A jump is spent once it has been counted or touched, and stays so until she lands.
   pub readonly is_jump_spent: Bool = false,
+
+  // Whether it was the first rope or the second that she cleared in her latest counted jump.
+  pub readonly has_jumped_first: Bool = false,
   pub readonly first: Crossing = Crossing {},
   pub readonly second: Crossing = Crossing {},
   count_at_takeoff: ProofOnly<Int> = proof_only(0),
@@ -85,6 +88,10 @@ pub fn Tally.observe(edit self, glance: Glance) {
     == if glance.has_touch() { 0 } else if earns_a_point { old @count + 1 } else { old @count }
   claim @is_jump_spent
     == (glance.is_airborne and (old @is_jump_spent or earns_a_point or glance.has_touch()))
+  claim if @count > old @count {
+    @has_jumped_first == (old @first).is_completed_by(glance.first)
+  }
+
   claim @count_at_takeoff == if glance.is_airborne { old @count_at_takeoff } else { @count }
   claim @first.seen == old @first.seen + [glance.first]
   claim @second.seen == old @second.seen + [glance.second]
@@ -96,6 +103,7 @@ pub fn Tally.observe(edit self, glance: Glance) {
     @is_jump_spent = true
   } else if (first_passed or second_passed) and not @is_jump_spent {
     @count += 1
+    @has_jumped_first = first_passed
     @is_jump_spent = true
   }
 
