@@ -7,6 +7,12 @@ import ./physics/vector { Vec2 }
 import ./physics/yard { Yard, tick_seconds }
 import ./rope_kind { RopeKind }
 import ./rules/memory { ticks_per_second }
+import ./rules/pepper { Pepper, points_after }
+
+pub table Mode | label: Str {
+  rhyme        | "Rhyme"
+  pepper       | "Pepper"
+}
 
 // A hidden tab gets no frames, so a long gap counts as a short one.
 const longest_frame = 0.1
@@ -17,19 +23,25 @@ fn shortest_hold(shape: Shape) -> Int {
 }
 
 pub type Game {
-  // These two hold from a game's start to its finish, so that unlike counts never mix.
+  // These three hold from a game's start to its finish, so that unlike counts never mix.
   pub readonly is_demo: Bool,
   pub readonly rope_kind: RopeKind,
+  pub readonly mode: Mode,
   pub readonly yard: Yard,
+
+  // In a game of Rhyme, this stays as it starts.
+  pub readonly pepper: Pepper,
   pub readonly effects: Effects = Effects(),
   pub readonly seconds: F64 = 0.0,
   pub readonly best_count: Int = 0,
+  pub readonly best_points: Int = 0,
   shape_age: Int = 0,
   listener: Listener = Listener(),
   unspent_seconds: F64 = 0.0,
 
-  // The yard at the start and after every tick, which only the proofs look at.
+  // The yard and the points at the start and after every tick, which only the proofs look at.
   pub readonly history: ProofOnly<List<Yard>>,
+  pub readonly scores: ProofOnly<List<Int>> = proof_only([0]),
 }
   // A game starts from nothing, and the rules are all that ever moves the jumper or the count.
   claim @history.size > 0 and @history[0].skipping.is_new()
@@ -41,6 +53,29 @@ pub type Game {
   claim every yard in @history { yard.skipping.tally.count <= @best_count }
   claim any yard in @history { yard.skipping.tally.count == @best_count }
   claim @yard.is_made_of(@rope_kind.material())
+
+  // The points start from nothing too. Only Pepper's rule moves them, and only in Pepper.
+  claim @scores.size == @history.size and @scores[0] == 0
+  claim every tick in 1..@history.size {
+    (before, now) = (@history[tick - 1], @history[tick])
+    @scores[tick]
+      == if @mode == :rhyme {
+        0
+      } else {
+        points_after(
+          @scores[tick - 1],
+          @rope_kind,
+          before.skipping.tally.count,
+          now.skipping,
+          now.is_stopped,
+        )
+      }
+  }
+  claim @scores[@scores.size - 1] == @pepper.points and @pepper.rope_kind == @rope_kind
+
+  // They never exceed the count, and the best of them is the most that it has reached.
+  claim @pepper.points <= @yard.skipping.tally.count
+  claim (every points in @scores { points <= @best_points }) and @scores.has(@best_points)
 
   // `shape_age` is the number of ticks since the ropes last changed shape.
   claim 0 <= @shape_age < @history.size
@@ -55,15 +90,17 @@ pub type Game {
   claim every method {
     @is_demo == old @is_demo
       and @rope_kind == old @rope_kind
+      and @mode == old @mode
       and @history.size >= old @history.size
       and identical(@history[..old @history.size], old @history[..])
   }
 
-pub fn Game.new(rope_kind: RopeKind, is_demo: Bool) -> Game {
+pub fn Game.new(rope_kind: RopeKind, is_demo: Bool, mode: Mode = :rhyme) -> Game {
   claim result.rope_kind == rope_kind and result.is_demo == is_demo and result.history.size == 1
+  claim result.mode == mode
 
   yard = Yard(rope_kind.material())
-  Game { is_demo, rope_kind, history: proof_only([yard]), yard }
+  Game { is_demo, rope_kind, mode, history: proof_only([yard]), yard, pepper: Pepper(rope_kind) }
 }
 
 pub fn Game.count(self) -> Int { @yard.skipping.tally.count }
@@ -104,12 +141,15 @@ pub fn Game.advance(
 }
 
 fn Game.tick(edit self, aim: Vec2, is_stopped: Bool) -> List<Cue> {
-  shape_before = @yard.shape()
+  (shape_before, count_before) = (@yard.shape(), @yard.skipping.tally.count)
   slaps = @yard.tick(aim, is_stopped: is_stopped)
+  if @mode == :pepper { @pepper.tick(count_before, @yard.skipping, is_stopped) }
   @seconds += tick_seconds
   @shape_age = if @yard.shape() == shape_before { @shape_age + 1 } else { 0 }
   @best_count = max(@best_count, @yard.skipping.tally.count)
+  @best_points = max(@best_points, @pepper.points)
   @history = proof_only(@history + [@yard])
+  @scores = proof_only(@scores + [@pepper.points])
   @effects.tick(@yard, slaps)
   @listener.hear(@yard.skipping, slaps, tick_seconds)
 }
