@@ -3,7 +3,7 @@ import ./physics/rope { Slap }
 import ./rules/skipping { Skipping }
 
 // `loudness` runs from 0 to 1.
-pub type Cue = slap(loudness: F64) | jump(count: Int) | trip
+pub type Cue = slap(loudness: F64) | jump(count: Int) | trip | pulse
 
 // A rope lands a bead at a time, and all that lands within this many seconds is heard as one slap.
 const slap_seconds = 0.2

@@ -1,4 +1,5 @@
 // One game, which turns the time between frames into whole ticks.
+import ./beat { Beat }
 import ./controls/controls { Controls }
 import ./cues { Cue, Listener }
 import ./effects { Effects }
@@ -29,8 +30,9 @@ pub type Game {
   pub readonly mode: Mode,
   pub readonly yard: Yard,
 
-  // In a game of Rhyme, this stays as it starts.
+  // In a game of Rhyme, these two stay as they start.
   pub readonly pepper: Pepper,
+  pub readonly beat: Beat = Beat(),
   pub readonly effects: Effects = Effects(),
   pub readonly seconds: F64 = 0.0,
   pub readonly best_count: Int = 0,
@@ -133,7 +135,10 @@ pub fn Game.advance(
   @unspent_seconds += seconds.clamp(0.0, longest_frame)
   while @unspent_seconds >= tick_seconds {
     @unspent_seconds -= tick_seconds
-    aim = controls.next_aim(if @is_demo { demo_tempo } else { none }, tick_seconds)
+    var aim = controls.next_aim(if @is_demo { demo_tempo } else { none }, tick_seconds)
+
+    // A demonstration of Pepper has no pace of its own.
+    if @is_demo and @mode == :pepper { aim = Vec2.at_angle(@beat.angle()) }
     cues.extend(@tick(aim, controls.is_stopped() and not @is_demo))
   }
 
@@ -151,5 +156,7 @@ fn Game.tick(edit self, aim: Vec2, is_stopped: Bool) -> List<Cue> {
   @history = proof_only(@history + [@yard])
   @scores = proof_only(@scores + [@pepper.points])
   @effects.tick(@yard, slaps)
-  @listener.hear(@yard.skipping, slaps, tick_seconds)
+  var cues = @listener.hear(@yard.skipping, slaps, tick_seconds)
+  if @mode == :pepper and @beat.tick(@pepper.call()) { cues.push(:pulse) }
+  cues
 }

@@ -2,9 +2,10 @@
 import math { tau }
 import ./controls/controls { Controls }
 import ./cues { Cue }
-import ./game { Game }
+import ./game { Game, Mode }
 import ./physics/vector { Vec2 }
 import ./rope_kind { RopeKind }
+import ./rules/jumper { Doing }
 
 // A game that's played by hand.
 data Session {
@@ -20,7 +21,13 @@ fn Session.points(self) -> Int { @game.pepper.points }
 fn Session.call(self) -> Str { @game.pepper.call().label }
 fn Session.word(self) -> Str { @game.pepper.advice?.word else "" }
 
+fn Session.doing(self) -> Doing { @game.yard.skipping.jumper.doing }
+
 fn Session.frame(edit self) -> List<Cue> { @game.advance(edit @controls, 0.0, 1.0 / @frame_rate) }
+
+fn Session.wait(edit self, seconds: F64) {
+  for _ in 0..(seconds * @frame_rate).round().to_int_clamped() { _ = @frame() }
+}
 
 // One frame of circling. A mouse reports whole pixels.
 fn Session.circle(edit self, tempo: F64) {
@@ -28,6 +35,21 @@ fn Session.circle(edit self, tempo: F64) {
   place = Vec2.at_angle(tau * @turns) * 70.0
   @controls.circling.move_to(Vec2 { x: place.x.round(), y: place.y.round() })
   _ = @frame()
+}
+
+type Way = clockwise | counterclockwise | taps
+
+// One frame of following the beat.
+fn Session.follow(edit self, way: Way) {
+  match way {
+    :clockwise => @circle(@game.beat.tempo)
+    :counterclockwise => @circle(-@game.beat.tempo)
+    :taps => if @frame().has(:pulse) { @controls.tapping.tap() }
+  }
+}
+
+fn Session.follow_to(edit self, points: Int, way: Way) {
+  while @points() < points { @follow(way) }
 }
 
 test "a hand that keeps to Salt scores 12, and is told to go faster at each jump after that" {
@@ -70,4 +92,75 @@ test "the ropes and the jumper do just the same in Rhyme, which has no points" {
   }
 
   expect pepper.game.best_points == 12 and rhyme.game.best_points == 0
+}
+
+test "a hand that follows the beat takes her through every call without her leaving" {
+  set_time_limit(300s)
+  (kind, way) = (each(RopeKind.heavy, RopeKind.light), each(Way.all))
+  var session = Session { ..Session(kind), frame_rate: each(30.0, 60.0, 144.0) }
+  var calls = List<(Int, Text)>(), has_run_in = false
+
+  // The hand can start anywhere in the beat's turn.
+  session.wait(each(0.0, 0.3, 0.7))
+  while session.game.seconds < 60.0 {
+    session.follow(way)
+    is_in = session.doing() is :running_in(_) | :jumping(_)
+    expect is_in or (session.doing() == :waiting and not has_run_in)
+    has_run_in = is_in
+    if calls.last()?.1 != session.call() { calls.push((session.points(), session.call())) }
+    if session.game.seconds >= 45.0 { expect session.points() >= 48 }
+  }
+
+  both: List<(Int, Text)> = [(0, "Salt"), (12, "Mustard"), (24, "Vinegar"), (36, "Pepper")]
+  expect calls == if kind == :heavy { both } else { both + [(48, "Chili"), (60, "Red hot")] }
+  expect session.points() > 72
+}
+
+test "a rest keeps the points and the call, and they go on from there" {
+  set_time_limit(120s)
+  (kind, way) = (each(RopeKind.heavy, RopeKind.light), each(Way.all))
+  var session = Session(kind)
+  points = each(18, 42, 66)
+  session.follow_to(points, way)
+
+  // From the later of these moments, she has one more rope to jump on her way out.
+  count = session.game.count()
+  for _ in 0..each(0, 10) { session.follow(way) }
+  session.controls.stop()
+  call: Text = session.call()
+  for _ in 0..60 * 4 {
+    _ = session.frame()
+    expect session.points() == points and session.word() == ""
+  }
+
+  expect session.doing() == :waiting and session.game.count() >= count and session.call() == call
+  while session.points() == points { session.follow(way) }
+  expect session.points() == points + 1
+}
+
+test "a touch takes the points, the call and the beat straight back to Salt, and leaves the best" {
+  var session = Session(:heavy)
+  session.follow_to(15, :clockwise)
+  var highest = 0, frames = 0
+  while session.doing() != :tripped {
+    highest = max(highest, session.points())
+    session.circle(if frames / 45 % 2 == 0 { -1.1 } else { 1.1 })
+    frames += 1
+  }
+
+  expect session.game.count() == 0 and session.points() == 0 and session.call() == "Salt"
+  expect session.game.beat.tempo == 0.9 and session.game.best_points == highest >= 15
+}
+
+test "a demonstration follows the beat, whatever pace its dot was left at" {
+  var game = Game(each(RopeKind.heavy, RopeKind.light), true, mode: :pepper), controls = Controls()
+  for _ in 0..60 * 45 { _ = game.advance(edit controls, 3.8, 1.0 / 60.0) }
+  expect game.pepper.points > 60 and game.yard.hand.tempo().is_near(game.beat.tempo, 0.02)
+}
+
+test "each pulse of the beat is heard, even with the hand at rest, and Rhyme has none" {
+  (mode, pulses) = each((Mode.pepper, 18), (Mode.rhyme, 0))
+  var session = Session { game: Game(:heavy, false, mode: mode) }, heard = 0
+  for _ in 0..605 { heard += session.frame().count(cue => cue == :pulse) }
+  expect heard == pulses
 }

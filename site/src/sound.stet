@@ -1,4 +1,4 @@
-// Sound, all of it made on the spot: slaps, the swish of the ropes and the rhyme's tune.
+// Sound, all of it made on the spot: slaps, the swish of the ropes, the rhyme's tune and the beat.
 import browser
 import random
 import ./cues { Cue }
@@ -46,6 +46,7 @@ pub fn perform(cues: [Cue], speed: F64, weight: F64) {
     match cue {
       :slap(loudness) => band.slap(loudness, weight)
       :jump(count) => band.sing(count)
+      :pulse => band.click()
       :trip => {
         band.note(-5, 0.0)
         band.note(-11, 0.16)
@@ -72,6 +73,15 @@ fn Instruments.slap(self, loudness: F64, weight: F64) {
   tone.connect(@fading(0.25 + 0.6 * loudness, now, 0.12 * weight))
   source.start(now)
   source.stop(now + 0.15)
+}
+
+// This is short and high, so that it can be told from a slap.
+fn Instruments.click(self) {
+  now = @context.current_time
+  tone = OscillatorNode(@context, type: :square, frequency: 1760.0)
+  tone.connect(@fading(0.14, now, 0.04))
+  tone.start(now)
+  tone.stop(now + 0.04)
 }
 
 fn Instruments.sing(self, count: Int) {
