@@ -26,12 +26,12 @@ pub type Effects {
 
 pub fn Effects.new() -> Effects { Effects {} }
 
-pub fn Effects.tick(edit self, yard: Yard, slaps: [Slap]) {
+pub fn Effects.tick(edit self, yard: Yard, slaps: [Slap], has_rhyme: Bool) {
   extend_trail(edit @first_trail, yard.first.points())
   extend_trail(edit @second_trail, yard.second.points())
   for slap in slaps { @dust.kick(slap, yard.material().weight) }
   @dust.tick(tick_seconds)
-  @manner.follow(yard.skipping, tick_seconds)
+  @manner.follow(yard.skipping, tick_seconds, has_rhyme: has_rhyme)
   @tempo += (yard.hand.tempo() - @tempo) * 3.0 * tick_seconds
   @keep_up_with(remark_on(yard))
 }

@@ -155,8 +155,12 @@ fn Game.tick(edit self, aim: Vec2, is_stopped: Bool) -> List<Cue> {
   @best_points = max(@best_points, @pepper.points)
   @history = proof_only(@history + [@yard])
   @scores = proof_only(@scores + [@pepper.points])
-  @effects.tick(@yard, slaps)
+  @effects.tick(@yard, slaps, @mode == :rhyme)
   var cues = @listener.hear(@yard.skipping, slaps, tick_seconds)
-  if @mode == :pepper and @beat.tick(@pepper.call()) { cues.push(:pulse) }
+  if @mode == :rhyme { return cues }
+
+  // A jump is heard as a piece of the rhyme's tune, and in Pepper the beat takes its place.
+  cues.retain(cue => cue is not :jump(_))
+  if @beat.tick(@pepper.call()) { cues.push(:pulse) }
   cues
 }

@@ -26,9 +26,10 @@ pub type Manner {
 
 pub fn Manner.new() -> Manner { Manner {} }
 
-pub fn Manner.follow(edit self, skipping: Skipping, seconds: F64) {
+pub fn Manner.follow(edit self, skipping: Skipping, seconds: F64, has_rhyme: Bool = true) {
   jumper = skipping.jumper
-  place = if jumper.doing is :jumping(_) { place_after(skipping.tally.count) } else { none }
+  is_acting = has_rhyme and jumper.doing is :jumping(_)
+  place = if is_acting { place_after(skipping.tally.count) } else { none }
   lift = F64(jumper.lift) / 1000.0
   turn = (heading_for(jumper) + twirl_at(place) - @heading + pi).floor_mod(tau) - pi
   @heading += turn * 14.0 * seconds

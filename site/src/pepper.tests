@@ -164,3 +164,17 @@ test "each pulse of the beat is heard, even with the hand at rest, and Rhyme has
   for _ in 0..605 { heard += session.frame().count(cue => cue == :pulse) }
   expect heard == pulses
 }
+
+// The rhyme has her turn her back, and put her hands above her head.
+test "she acts the rhyme out, and its tune is sung, only in Rhyme" {
+  mode = each(Mode.all)
+  var game = Game(:heavy, true, mode: mode), controls = Controls()
+  var is_sung = false, has_turned = false, has_reached_up = false
+  while game.count() < 24 {
+    if game.advance(edit controls, 1.0, 1.0 / 60.0).any(cue => cue is :jump(_)) { is_sung = true }
+    if game.effects.manner.heading.sin() > 0.5 { has_turned = true }
+    if game.effects.manner.hand.y > 0.2 { has_reached_up = true }
+  }
+
+  expect [is_sung, has_turned, has_reached_up] == [mode == :rhyme; 3]
+}
