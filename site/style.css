@@ -211,6 +211,7 @@ h1 span {
   color: var(--night);
 }
 
+.choices,
 .actions {
   display: flex;
   gap: 0.5rem;
@@ -221,6 +222,23 @@ h1 span {
 .bar .primary {
   background: var(--amber);
   color: #2d1c00;
+}
+
+/* Where the bar is one row with little to spare, one choice goes above the other. */
+@media (min-width: 54.01rem) and (max-width: 68rem), (max-height: 30rem) and (max-width: 68rem) {
+  .choices {
+    flex-direction: column;
+    gap: 0.2rem;
+    margin-block: -0.15rem -0.85rem;
+  }
+
+  .choices .segmented { padding: 2px }
+
+  .choices .segmented button {
+    flex: 1;
+    min-height: 1.9rem;
+    padding-block: 0;
+  }
 }
 
 /* On a narrow screen the rhyme goes below the title, and the controls go in rows. */
@@ -247,11 +265,28 @@ h1 span {
     max-width: none;
   }
 
+  .choices,
   .bar .segmented,
+  .bar .segmented button,
   .actions { flex: 1 1 auto }
 
-  .bar .segmented button,
+  .bar .segmented button {
+    padding-inline: 0.3rem;
+    font-size: min(0.875rem, 3.7vw);
+  }
+
   .demo { flex: 1 }
+}
+
+/* These make room for Pepper's call, where caller.css puts it. */
+@media (max-width: 44rem) and (min-height: 46.01rem) {
+  .playing-pepper .toasts { --toasts-inset: 11rem 1rem auto auto }
+}
+
+@media (max-width: 44rem) and (min-height: 30.01rem) and (max-height: 46rem),
+  (max-width: 32rem) and (max-height: 46rem) {
+  .playing-pepper h1 { opacity: 0 }
+  .playing-pepper .count { font-size: 1.7rem }
 }
 
 /* On an upright phone, the hint's lines wrap. */
@@ -304,6 +339,7 @@ h1 span {
     font-size: 0.75rem;
   }
 
+  .choices .segmented button { min-height: 1.6rem }
   .demo { min-width: 7.6rem }
 }
 

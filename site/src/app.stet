@@ -2,7 +2,9 @@
 import icons { Icon }
 import widgets/toasts
 import widgets/tooltips
+import ./caller { Caller }
 import ./chalkboard { ChalkboardButton }
+import ./game { Mode }
 import ./gauge { Gauge }
 import ./play
 import ./rhyme { place_after }
@@ -20,16 +22,19 @@ fn press_key(event: KeyEvent) {
 }
 
 view Page() {
-  <main class="dark" on.keydown={press_key(event)}>
+  <main class="dark playing-{play.mode.name}" on.keydown={press_key(event)}>
     <Stage>
       <h1>"Turning the " <span>"Long Ropes"</span></h1>
       <Score/>
-      <Rhyme/>
+      if play.call is some(call) { <Caller call={call}/> } else { <Rhyme/> }
       <div class="hint-room"><Hint/></div>
       <p class="sr-only remark" role="status">{play.remark.words}</p>
+      <p class="sr-only announcement" aria-live="assertive" aria-atomic="true">
+        if play.call is some(call) { "{call.label}: {call.pace_in_words()}" }
+      </p>
     </Stage>
     <div class="bar">
-      <RopeChoice/>
+      <div class="choices"><ModeChoice/><RopeChoice/></div>
       <Gauge/>
       <div class="actions">
         <ChalkboardButton on.open={play.stop_hand()}/><SoundButton/><DemoButton/>
@@ -79,6 +84,16 @@ view Hint() {
       </span>
     </p>
   }
+}
+
+view ModeChoice() {
+  <div class="segmented" role="group" aria-label="Game">
+    for mode in Mode.all {
+      <button aria-pressed={mode == play.mode} on.click={play.choose_mode(mode)}>
+        {mode.label}
+      </button>
+    }
+  </div>
 }
 
 view RopeChoice() {

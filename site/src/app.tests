@@ -83,7 +83,8 @@ test "another rope starts a new game, and the same rope doesn't" {
   tab.click("Heavy rope")
   expect count_on(tab) == before and before > 0
   tab.click("Light cord")
-  expect count_on(tab) == 0 and tab.texts(css(".segmented [aria-pressed=true]")) == ["Light cord"]
+  expect count_on(tab) == 0
+  expect tab.texts(css(".segmented [aria-pressed=true]")) == ["Rhyme", "Light cord"]
 }
 
 test "the rhyme moves on by a beat with each jump" {
@@ -116,7 +117,7 @@ test "the controls fit on a small screen, and the words don't cover each other" 
   wait(7s)
   expect not tab.overflows_horizontally(css("html, .bar, .reading"))
   boxes = tab.bounding_boxes(css("h1, .score, .rhyme, .hint, .gauge, .segmented, .actions"))
-  expect boxes.size == 7
+  expect boxes.size == 8
   for i, box in boxes {
     expect box.x >= 0.0 and box.x + box.width <= F64(width) and box.y + box.height <= F64(height)
     expect not boxes[..i].any(other => other.overlaps(box))

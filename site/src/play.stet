@@ -1,9 +1,10 @@
 // The page's state, and everything that the player can do to it.
 import ./chalkboard
 import ./controls/controls { Controls }
-import ./game { Game }
+import ./game { Game, Mode }
 import ./physics/vector { Vec2 }
 import ./rope_kind { RopeKind }
+import ./rules/pepper { Call }
 import ./sound
 
 // The page opens on a demonstration, unless the player would rather that things kept still.
@@ -19,10 +20,17 @@ var held_pointer: Int? = none
 pub live is_demo = @game.is_demo
 pub live count = @game.count()
 pub live rope_kind = @game.rope_kind
+pub live mode = @game.mode
 pub live shape = @game.yard.shape()
 pub live tempo = @game.effects.tempo.round_to(2)
 pub live remark = @game.effects.remark
 pub live is_idle = @tempo < 0.4 and not @game.yard.skipping.jumper.doing.is_in_play()
+
+// There's only a call in Pepper.
+pub live call: Call? = if @mode == :pepper { @game.pepper.call() } else { none }
+pub live is_call_new = @game.beat.is_rising()
+pub live points = @game.pepper.points
+pub live advice = @game.pepper.advice
 
 pub fn advance(seconds: F64) {
   cues = @game.advance(edit @input, F64(@demo_tenths) / 10.0, seconds)
@@ -32,14 +40,18 @@ pub fn advance(seconds: F64) {
 
 pub fn set_demo(is_wanted: Bool) {
   if is_wanted == @game.is_demo { return }
-  @game = Game(@game.rope_kind, is_wanted)
+  @game = Game(@game.rope_kind, is_wanted, mode: @game.mode)
   @input.circling.forget_turns()
 }
 
 pub fn set_demo_tenths(tenths: Int) { @demo_tenths = tenths }
 
 pub fn choose_rope(kind: RopeKind) {
-  if kind != @game.rope_kind { @game = Game(kind, @game.is_demo) }
+  if kind != @game.rope_kind { @game = Game(kind, @game.is_demo, mode: @game.mode) }
+}
+
+pub fn choose_mode(wanted: Mode) {
+  if wanted != @game.mode { @game = Game(@game.rope_kind, @game.is_demo, mode: wanted) }
 }
 
 pub fn press(event: PointerEvent) {

@@ -1,6 +1,7 @@
 // Helpers that play the page as a person would.
 import math { tau }
 import test_tabs { BrowserTab, css, open_blank_tab, role, wait }
+import ./physics/vector { Vec2 }
 
 pub const yard = css("canvas.yard")
 
@@ -31,4 +32,15 @@ pub fn tap_keys(tab: BrowserTab, every_so_often: Duration, times: Int) {
 
 pub fn count_on(tab: BrowserTab) -> Int {
   tab.texts(css(".count"))[0].to_int() else panic("the count isn't a number")
+}
+
+pub fn points_on(tab: BrowserTab) -> Int {
+  tab.texts(css(".points"))[0].cut(' ').0.to_int() else panic("the points aren't a number")
+}
+
+// Where the beat's mark is, from the middle of its ring.
+pub fn mark_on(tab: BrowserTab) -> Vec2 {
+  [x, y] = ["cx", "cy"].filter_map(name => tab.attribute(css(".mark"), name)?.to_float())
+    else panic("the mark has no place")
+  Vec2 { x, y }
 }

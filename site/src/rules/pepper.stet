@@ -17,6 +17,7 @@ pub table Call | label: Str | from_points: Int | pace: Int | is_light_only: Bool
 pub const leeway = 8
 
 pub fn Call.tempo(self) -> F64 { F64(@pace) / 100.0 }
+pub fn Call.pace_in_words(self) -> Text { "{@tempo().to_fixed(1)} turns a second" }
 
 // The pace starts at 0.9, and rises by 0.2 for every dozen points, as far as the rope's last call.
 spec fn pace_called(points: Int, kind: RopeKind) -> Int {

@@ -1,0 +1,105 @@
+/* Its width is fixed, so that the beat keeps still as the words change. */
+.caller {
+  position: absolute;
+  top: 0.6rem;
+  left: 50%;
+  display: grid;
+  grid-template-columns: auto 1fr;
+  column-gap: 0.7em;
+  width: 20em;
+  padding: 0.35em 1em 0.35em 0.35em;
+  border: 2px solid transparent;
+  border-radius: 3em 1em 1em 3em;
+  background: rgb(29 23 51 / 0.82);
+  font-size: 1rem;
+  line-height: 1.2;
+  white-space: nowrap;
+  transform: translateX(-50%);
+}
+
+p {
+  display: flex;
+  align-items: center;
+  justify-content: space-between;
+  margin: 0;
+}
+
+.call {
+  font: italic 700 1.9em / 1.2 Georgia, "Times New Roman", serif;
+  transform-origin: left;
+}
+
+.points {
+  color: var(--chalk);
+  font-size: 1.15em;
+  font-variant-numeric: tabular-nums;
+}
+
+.advice {
+  padding: 0.15em 0.6em;
+  border-radius: 1em;
+  color: var(--night);
+  font-weight: 700;
+  animation: pop 0.25s ease-out;
+}
+
+.faster { background: #7fd18b }
+.slower { background: #8fb4ff }
+
+.beat {
+  grid-row: span 2;
+  width: 4.6em;
+  height: 4.6em;
+}
+
+.ring { fill: none; stroke: var(--soft-chalk); stroke-width: 3; stroke-dasharray: 2 5.96 }
+.pulse { fill: currentColor }
+.mark { fill: var(--amber) }
+
+.glow {
+  position: absolute;
+  inset: 0;
+  box-shadow: inset 0 0 3.5rem 0.6rem currentColor;
+  opacity: 0;
+  transition: opacity 0.4s;
+}
+
+.new .glow { opacity: 0.85 }
+.new .caller { border-color: currentColor; box-shadow: 0 0 1.5em currentColor }
+.new .call { animation: pop 0.5s ease-out 3 }
+
+@keyframes pop {
+  from { transform: scale(1.25) }
+}
+
+/* There's no room between the title and the count, so it goes below them. */
+@media (max-width: 44rem) and (min-height: 30.01rem) {
+  .caller {
+    top: 5rem;
+    font-size: min(1rem, 4.4vw);
+  }
+}
+
+/* Nor is there room above the children, so it takes the title's place. */
+@media (max-width: 44rem) and (min-height: 30.01rem) and (max-height: 46rem),
+  (max-width: 32rem) and (max-height: 46rem) {
+  .caller {
+    top: 0.4rem;
+    left: 0.4rem;
+    font-size: min(0.8rem, (100vw - 8.5rem) / 20);
+    transform: none;
+  }
+}
+
+@media (max-height: 30rem) and (min-width: 32.01rem) {
+  .caller {
+    top: 0.2rem;
+    padding-block: 0.1em;
+    font-size: min(0.75rem, 3.2vh);
+  }
+}
+
+@media (prefers-reduced-motion: reduce) {
+  .advice,
+  .new .call { animation: none }
+}
