@@ -9,6 +9,7 @@ import ./gauge { Gauge }
 import ./play
 import ./rhyme { place_after }
 import ./rope_kind { RopeKind }
+import ./rules/pepper { Call }
 import ./sound
 import ./stage { Stage }
 
@@ -68,18 +69,22 @@ view Rhyme() {
   }
 }
 
+fn hint_for(call: Call?, is_demo: Bool) -> Text {
+  match (call, is_demo) {
+    (none, true) => "Draw circles to take the ropes"
+    (none, false) => "Your turn: draw circles, about one a second"
+    (some(it), true) => "{it.pace_in_words()}. Draw circles to take the ropes"
+    (some(it), false) => "Your turn: draw circles, at {it.pace_in_words()}"
+  }
+}
+
 view Hint() {
   if play.is_demo or play.is_idle {
     <p class="hint">
-      <span class="orbit"></span>
+      // In Pepper this dot would be a second beat, at the wrong pace.
+      if play.call is none { <span class="orbit"></span> }
       <span>
-        <strong>
-          if play.is_demo {
-            "Draw circles to take the ropes"
-          } else {
-            "Your turn: draw circles, about one a second"
-          }
-        </strong>
+        <strong>{hint_for(play.call, play.is_demo)}</strong>
         <small class="keys">"Anywhere in the yard. Or tap ← and → to a steady beat."</small>
       </span>
     </p>

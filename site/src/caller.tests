@@ -1,6 +1,6 @@
 import math { tau }
 import test_tabs { BrowserTab, becomes_true, css, wait }
-import ./playing { count_on, mark_on, open_page, points_on, tap_keys }
+import ./playing { count_on, mark_on, open_page, points_on, tap_keys, tap_to_the_beat }
 
 with test_tabs
 
@@ -67,4 +67,19 @@ test "the mark goes round clockwise at the beat, and there's a pulse every half 
   }
 
   expect turns.is_near(0.9 * 62.0 / 12.0, 0.1) and pulses == 9
+}
+
+test "after a rest the points and the call are kept, and the hint names the call's pace" {
+  set_time_limit(300s)
+  tab = open_page()
+  tab.click("Pepper")
+  expect tab.texts(css(".hint strong")) == ["0.9 turns a second. Draw circles to take the ropes"]
+  tap_to_the_beat(tab, () => points_on(tab) == 18)
+  tab.click("Chalkboard")
+  tab.click("Back to the ropes")
+  wait(4s)
+  expect call_on(tab) == ["Mustard", "18 points"] and tab.count(css(".orbit")) == 0
+  expect tab.texts(css(".hint strong")) == ["Your turn: draw circles, at 1.1 turns a second"]
+  tap_to_the_beat(tab, () => points_on(tab) != 18)
+  expect points_on(tab) == 19
 }

@@ -40,6 +40,26 @@
 .double { background: #8fb4ff; color: #101f45 }
 .triple { background: #ff7ba3; color: #450a1e; border-radius: 0 0.75rem 0.75rem 0 }
 
+/* This lies across the track, and its label hangs below it. */
+.scoring {
+  position: absolute;
+  inset-block: -0.2rem;
+  display: flex;
+  justify-content: center;
+  border-block: 0.2rem solid var(--amber);
+  background: rgb(255 176 46 / 0.55);
+  transition: left 0.3s;
+}
+
+.scoring span {
+  position: absolute;
+  top: calc(100% + 0.15rem);
+  color: var(--amber);
+  font-size: 0.7rem;
+  font-weight: 600;
+  line-height: 1;
+}
+
 .needle {
   position: absolute;
   top: -0.3rem;

@@ -1,7 +1,8 @@
-// The tempo gauge, which shows where each shape of rope begins. In a demonstration it's also the
-// slider that sets the pace.
+// The tempo gauge, which shows where each shape of rope begins, and which paces score in Pepper. In
+// a demonstration of Rhyme it's also the slider that sets the pace.
 import ./play
 import ./rules/memory { slowest_turn, ticks_per_second }
+import ./rules/pepper { leeway }
 
 // The gauge runs from zero to this many tenths of a turn a second.
 const top_tenths = 38
@@ -24,8 +25,17 @@ pub view Gauge() {
       <span class="zone arch" style.width="{@double_from - @arch_from}%">"she'll jump"</span>
       <span class="zone double" style.width="{@triple_from - @double_from}%">"2 loops"</span>
       <span class="zone triple" style.width="{100.0 - @triple_from}%">"3 loops"</span>
+      if play.call is some(call) {
+        <span
+          class="scoring"
+          style.left="{percent_at(F64(call.pace - leeway) / 100.0)}%"
+          style.width="{percent_at(F64(2 * leeway) / 100.0)}%"
+        >
+          <span>"scores"</span>
+        </span>
+      }
       <span class="needle" style.left="{percent_at(play.tempo)}%"></span>
-      if play.is_demo {
+      if play.is_demo and play.mode == :rhyme {
         // The arrow keys belong to the slider while it has the focus.
         <input
           type="range"

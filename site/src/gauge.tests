@@ -1,4 +1,4 @@
-import test_tabs { BrowserTab, css, wait }
+import test_tabs { BrowserTab, becomes_true, css, wait }
 import ./playing { count_on, open_page }
 
 with test_tabs
@@ -39,4 +39,22 @@ test "arrow keys on the slider change the pace, and don't take the ropes" {
   tab = open_page()
   tab.press_in(slider, "right")
   expect tab.value(slider) == "12" and tab.is_visible("Take the ropes")
+}
+
+// The paces at the two ends of the gauge's mark, in hundredths of a turn a second.
+fn paces_that_score(tab: BrowserTab) -> List<F64> {
+  (track, mark) = (tab.bounding_box(css(".track")), tab.bounding_box(css(".scoring")))
+  [mark.x, mark.x + mark.width].map(x => ((x - track.x) / track.width * 380.0).round())
+}
+
+test "in Pepper the gauge marks the paces that score, and has no dot to drag" {
+  set_time_limit(120s)
+  tab = open_page()
+  expect tab.count(css(".scoring")) == 0 and tab.count(css(".gauge input")) == 1
+  tab.click("Pepper")
+  expect paces_that_score(tab) == [82.0, 98.0] and tab.count(css(".gauge input")) == 0
+  expect becomes_true(20s, () => tab.is_visible("Mustard"))
+  wait(3s)
+  expect paces_that_score(tab) == [102.0, 118.0]
+  expect tab.texts(css(".tempo")) == ["1.1 turns a second"]
 }

@@ -44,3 +44,14 @@ pub fn mark_on(tab: BrowserTab) -> Vec2 {
     else panic("the mark has no place")
   Vec2 { x, y }
 }
+
+// Taps at each of the beat's pulses, which come as the mark passes either side of its ring.
+pub fn tap_to_the_beat(tab: BrowserTab, until: fn() -> Bool) {
+  var is_low = mark_on(tab).y >= 0.0
+  while not until() {
+    wait(1s / 12)
+    if is_low == (mark_on(tab).y >= 0.0) { continue }
+    is_low = not is_low
+    tab.press(if is_low { "left" } else { "right" })
+  }
+}

@@ -80,9 +80,10 @@ fn box_above(camera: Camera, foot: Vec3) -> BoundingBox {
   }
 }
 
-test "neither hint covers a child, wherever she is and whatever the window" {
+test "no hint covers a child, wherever she is and whatever the window" {
   set_time_limit(300s)
   tab = open_page()
+  tab.click(each("Rhyme", "Pepper"))
   if each(false, true) { tab.click("Take the ropes") }
   game = Game(:heavy, false)
   turners = [cast.player(game.yard), cast.partner(game.yard)]
