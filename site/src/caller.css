@@ -35,6 +35,8 @@ p {
   font-variant-numeric: tabular-nums;
 }
 
+.to-beat { color: var(--soft-chalk) }
+
 .advice {
   padding: 0.15em 0.6em;
   border-radius: 1em;

@@ -1,4 +1,5 @@
 // What takes the rhyme's place in Pepper: the beat, the call and the points.
+import ./chalkboard
 import ./physics/vector { Vec2 }
 import ./play
 import ./rules/pepper { Call }
@@ -28,6 +29,7 @@ pub view Caller(call: Call) {
       </p>
       <p>
         <strong class="points">{play.points.with_noun("point", "points")}</strong>
+        <span class="to-beat">"Best: {chalkboard.best_points(play.rope_kind)}"</span>
       </p>
     </div>
   </div>

@@ -37,4 +37,5 @@ li :global(svg) {
 
 small { display: block }
 .done { color: #ffd36b }
-.bests { margin-bottom: 1rem }
+p + p { margin-top: 0.5rem }
+.best-points { margin-bottom: 1rem }

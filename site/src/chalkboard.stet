@@ -4,27 +4,45 @@ import storage
 import widgets/dialog
 import widgets/toasts
 import ./game { Game }
-import ./records { Feat, Records, showing_of }
+import ./records { BestPoints, Feat, Records, salt_to_pepper, salt_to_pepper_points, showing_of }
 import ./rope_kind { RopeKind }
 
 live saved = storage.slot("records", Records {})
+live saved_points = storage.slot("points", BestPoints {})
 
 pub fn best(kind: RopeKind) -> Int { @saved.value.best(kind) }
+pub fn best_points(kind: RopeKind) -> Int { @saved_points.value.with_rope(kind) }
 
 // Call this as the game goes on, to chalk up anything new.
 pub fn chalk_up(game: Game) {
   showing = showing_of(game) else return
-  if not @saved.value.is_beaten_by(showing) { return }
-  for feat in @saved.value.new_feats(showing) {
-    toasts.show("Chalked up: {feat.label.lower_ascii()}", kind: :success, duration: 4s)
+  if @saved.value.is_beaten_by(showing) {
+    for feat in @saved.value.new_feats(showing) { announce(feat.label) }
+    @saved.change(it => it.add(showing))
   }
 
-  @saved.change(it => it.add(showing))
+  if @saved_points.value.is_beaten_by(showing) {
+    if @saved_points.value.gains_feat(showing) { announce(salt_to_pepper) }
+    @saved_points.change(it => it.add(showing))
+  }
+}
+
+fn announce(feat: Str) {
+  toasts.show("Chalked up: {feat.lower_ascii()}", kind: :success, duration: 4s)
+}
+
+data Row { key label: Text, how: Text, is_done: Bool }
+
+live rows = rows_for(@saved.value, @saved_points.value)
+
+fn rows_for(records: Records, points: BestPoints) -> List<Row> {
+  feats = Feat.all.map(it => Row { label: it.label, how: it.how, is_done: records.feats.has(it) })
+  how = "Score {salt_to_pepper_points} points in a game of Pepper."
+  feats + [Row { label: salt_to_pepper, how, is_done: points.has_feat() }]
 }
 
 pub view ChalkboardButton(on.open) {
   var is_open = false
-  live done = Feat.all.count(feat => @saved.value.feats.has(feat))
 
   <button
     aria-label="Chalkboard"
@@ -35,7 +53,7 @@ pub view ChalkboardButton(on.open) {
     }
   >
     <Icon name={icons.list_checks}/>
-    <span class="done-count">"{@done}/{Feat.all.size}"</span>
+    <span class="done-count">"{@rows.count(row => row.is_done)}/{@rows.size}"</span>
   </button>
   if @is_open {
     <dialog.Dialog class="chalkboard" aria-label="Things to try" on.close={@is_open = false}>
@@ -53,14 +71,18 @@ view Chalkboard() {
     "your partner follows the pull. The jumper waits for three steady turns and a clear gap. "
     "You can stop for a rest: the turners keep the ropes going while she hops out with her count."
   </p>
+  <p>
+    "In Pepper the pace is called, and rises every 12 points: salt, mustard, vinegar, pepper, and "
+    "with light cord, chili and red hot. Circle along with the mark, or tap on each pulse. Each jump "
+    "at the called pace is a point. Hopping out keeps your points, and a touch loses them."
+  </p>
   <ul>
-    for feat in Feat.all {
-      is_done = @saved.value.feats.has(feat)
-      <li class.done={is_done}>
-        <Icon name={if is_done { icons.square_check_big } else { icons.square }}/>
+    for feat in @rows {
+      <li class.done={feat.is_done}>
+        <Icon name={if feat.is_done { icons.square_check_big } else { icons.square }}/>
         <div>
           <strong>{feat.label}</strong>
-          if is_done { <span class="sr-only">", done"</span> }
+          if feat.is_done { <span class="sr-only">", done"</span> }
           <small>{feat.how}</small>
         </div>
       </li>
@@ -68,5 +90,9 @@ view Chalkboard() {
   </ul>
   <p class="bests">
     "Your best is {best(:heavy)} with heavy rope, and {best(:light)} with light cord."
+  </p>
+  <p class="best-points">
+    "Your best points are {best_points(:heavy)} with heavy rope, and "
+    "{best_points(:light)} with light cord."
   </p>
 }

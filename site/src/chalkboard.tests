@@ -1,5 +1,5 @@
-import test_tabs { BrowserTab, css, wait }
-import ./playing { circle, count_on, open_page, tap_keys }
+import test_tabs { BrowserTab, becomes_true, css, wait }
+import ./playing { circle, count_on, open_page, points_on, tap_keys, tap_to_the_beat }
 
 with test_tabs
 
@@ -11,7 +11,7 @@ test "a demonstration sets no records" {
   expect count_on(tab) > 0 and best_on(tab) == ["Demonstration"]
   tab.click("Take the ropes")
   wait(1s)
-  expect best_on(tab) == ["Your best: 0"] and tab.texts(css(".done-count")) == ["0/6"]
+  expect best_on(tab) == ["Your best: 0"] and tab.texts(css(".done-count")) == ["0/7"]
 }
 
 test "a touch resets the count but not the best, which is kept for that rope after a reload" {
@@ -49,7 +49,7 @@ test "a shape is chalked up once, even if the browser can't save it" {
   expect tab.is_focused(css("h2"))
   expect tab.texts(css(".done strong")) == ["A smooth arch"]
   tab.click("Back to the ropes")
-  expect tab.count(css("dialog")) == 0 and tab.texts(css(".done-count")) == ["1/6"]
+  expect tab.count(css("dialog")) == 0 and tab.texts(css(".done-count")) == ["1/7"]
 }
 
 test "resting after 30 taps leaves the ropes slack, and earns no tangle" {
@@ -140,4 +140,91 @@ test "saved records that can't be read don't stop the game" {
   tab.reload()
   tab.click("Take the ropes")
   expect best_on(tab) == ["Your best: 0"]
+}
+
+fn best_points_on(tab: BrowserTab) -> List<Text> { tab.texts(css(".to-beat")) }
+
+// This is just what the page saved before it had Pepper.
+const old_records = `{"heavy_best":30,"light_best":0,"feats":["arch","whole_rhyme"]}`
+
+test "records from before Pepper are kept, and a game of Rhyme scores no points" {
+  set_time_limit(300s)
+  tab = open_page()
+  tab.store(:local, "records", old_records)
+  tab.reload()
+  tab.click("Take the ropes")
+  expect best_on(tab) == ["Your best: 30"] and tab.texts(css(".done-count")) == ["2/7"]
+  while count_on(tab) < 40 { tap_keys(tab, 556ms, 1) }
+  expect best_on(tab) == ["Your best: {count_on(tab)}"]
+  tab.click("Pepper")
+  expect best_points_on(tab) == ["Best: 0"] and tab.stored_keys(:local) == ["records"]
+}
+
+test "a touch resets the points but not their best, which is kept for that rope after a reload" {
+  set_time_limit(300s)
+  tab = open_page()
+  tab.click("Pepper")
+  tap_to_the_beat(tab, () => points_on(tab) == 15)
+
+  // A sudden rush may give her more points before it trips her.
+  var best = 15
+  for _ in 0..12 {
+    tap_keys(tab, 130ms, 1)
+    best = max(best, points_on(tab))
+  }
+
+  expect count_on(tab) == 0 and tab.texts(css(".call, .points")) == ["Salt", "0 points"]
+  tab.reload()
+  tab.click("Pepper")
+  expect best_points_on(tab) == ["Best: {best}"]
+  tab.click("Light cord")
+  expect best_points_on(tab) == ["Best: 0"]
+  tab.click("Chalkboard")
+  expect tab.texts(css(".best-points"))
+    == ["Your best points are {best} with heavy rope, and 0 with light cord."]
+}
+
+test "following the beat to 48 points chalks up Salt to pepper, and counts for the old records" {
+  set_time_limit(600s)
+  tab = open_page()
+  tab.click("Pepper")
+  tab.click("Light cord")
+  tap_to_the_beat(tab, () => points_on(tab) == 47)
+  expect tab.texts(css(".done-count")) == ["2/7"]
+  tap_to_the_beat(tab, () => points_on(tab) == 48)
+  expect tab.count(css(".toast"), showing: "Chalked up: salt to pepper") == 1
+  expect tab.texts(css(".call")) == ["Chili"]
+
+  // The page from before Pepper can still read all of its records, and has no others to overwrite.
+  expect tab.stored(:local, "records")
+    == "\{\"heavy_best\":0,\"light_best\":{count_on(tab)},\"feats\":[\"arch\",\"whole_rhyme\"]}"
+  tab.reload()
+  tab.click("Chalkboard")
+  expect tab.texts(css(".done strong")) == ["A smooth arch", "The whole rhyme", "Salt to pepper"]
+  expect tab.has_text(css("dialog"), "In Pepper the pace is called")
+}
+
+test "a demonstration of Pepper saves nothing, and taking the ropes starts again at Salt" {
+  set_time_limit(300s)
+  tab = open_page()
+  tab.click("Take the ropes")
+  tab.click("Pepper")
+  tab.click("Show me")
+  expect becomes_true(45s, () => points_on(tab) >= 48)
+  expect tab.texts(css(".call")) == ["Pepper"] and tab.stored_keys(:local).is_empty()
+  tab.click("Take the ropes")
+  expect count_on(tab) == 0
+  expect tab.texts(css(".call, .points, .to-beat")) == ["Salt", "0 points", "Best: 0"]
+}
+
+test "another tab's better points aren't lowered by this one's game" {
+  set_time_limit(300s)
+  tab = open_page()
+  tab.click("Pepper")
+  tap_to_the_beat(tab, () => points_on(tab) == 1)
+  tab.store(:local, "points", `{"heavy":50,"light":7}`, is_heard: each(false, true))
+  tap_to_the_beat(tab, () => points_on(tab) == 3)
+  expect tab.stored(:local, "points") == `{"heavy":50,"light":7}`
+  expect best_points_on(tab) == ["Best: 50"]
+  expect tab.count(css(".toast"), showing: "salt to pepper") == 0
 }

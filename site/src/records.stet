@@ -16,9 +16,9 @@ pub table Feat | label: Str        | how: Str {
 
 expect rhyme_length == 24
 
-// `shape` is one that the ropes have held for a moment, and `best` is the game's highest count.
-// The fields are private, so the page can only get one from `showing_of`.
-pub type Showing { rope_kind: RopeKind, best: Int, shape: Shape? }
+// `shape` is one that the ropes have held for a moment, and `best` and `points` are the game's
+// highest count and points. The fields are private, so the page can only get one from `showing_of`.
+pub type Showing { rope_kind: RopeKind, best: Int, shape: Shape?, points: Int = 0 }
 
 spec fn has_earned(game: Game, feat: Feat) -> Bool {
   match feat {
@@ -37,11 +37,17 @@ pub fn showing_of(game: Game) -> Showing? {
   claim if result is some(showing) {
     showing.rope_kind == game.rope_kind
       and showing.best == game.best_count
+      and showing.points == game.best_points
       and every feat: Feat { showing.achieves(feat) == has_earned(game, feat) }
   }
 
   if game.is_demo { return none }
-  Showing { rope_kind: game.rope_kind, best: game.best_count, shape: game.held_shape() }
+  Showing {
+    rope_kind: game.rope_kind,
+    best: game.best_count,
+    shape: game.held_shape(),
+    points: game.best_points,
+  }
 }
 
 fn Showing.achieves(self, feat: Feat) -> Bool {
@@ -101,5 +107,48 @@ pub fn Records.add(edit self, showing: Showing) {
   match showing.rope_kind {
     :heavy => @heavy_best = max(@heavy_best, showing.best)
     :light => @light_best = max(@light_best, showing.best)
+  }
+}
+
+// These are saved apart from the Records. A tab that's still running the page from before Pepper
+// would drop them from there, and on meeting a feat that it didn't know, would start again from
+// none.
+pub data BestPoints { heavy: Int = 0, light: Int = 0 }
+pub BestPoints is Json
+
+// So the seventh feat isn't saved at all, and follows from the points.
+pub const salt_to_pepper = "Salt to pepper"
+pub const salt_to_pepper_points = 48
+
+pub fn BestPoints.with_rope(self, kind: RopeKind) -> Int {
+  if kind == :heavy { @heavy } else { @light }
+}
+
+pub fn BestPoints.has_feat(self) -> Bool {
+  claim result == any kind: RopeKind { @with_rope(kind) >= 48 }
+
+  max(@heavy, @light) >= salt_to_pepper_points
+}
+
+pub fn BestPoints.gains_feat(self, showing: Showing) -> Bool {
+  showing.points >= salt_to_pepper_points and not @has_feat()
+}
+
+pub fn BestPoints.is_beaten_by(self, showing: Showing) -> Bool {
+  showing.points > @with_rope(showing.rope_kind)
+}
+
+pub fn BestPoints.add(edit self, showing: Showing) {
+  // A best is never lowered, and only rises to what was reached with that very rope.
+  claim @with_rope(showing.rope_kind) == max(old @with_rope(showing.rope_kind), showing.points)
+  claim every kind: RopeKind {
+    kind == showing.rope_kind or @with_rope(kind) == old @with_rope(kind)
+  }
+
+  claim @has_feat() == (old @has_feat() or showing.points >= 48)
+
+  match showing.rope_kind {
+    :heavy => @heavy = max(@heavy, showing.points)
+    :light => @light = max(@light, showing.points)
   }
 }

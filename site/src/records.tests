@@ -19,3 +19,16 @@ test "counts earn their feats once, on the very jump" {
 
   expect records == Records { light_best: 101, feats: [:whole_rhyme, :hundred] }
 }
+
+test "48 points with either rope earn the seventh feat, and a worse game takes nothing away" {
+  var best = BestPoints {}
+  (rope_kind, other) = each((RopeKind.heavy, RopeKind.light), (RopeKind.light, RopeKind.heavy))
+  games = [(0, false, 0), (47, true, 47), (48, true, 48), (3, false, 48), (49, true, 49)]
+  for (points, is_better, kept) in games {
+    showing = Showing { rope_kind, best: 200, shape: none, points }
+    expect best.is_beaten_by(showing) == is_better and best.gains_feat(showing) == (points == 48)
+    best.add(showing)
+    expect best.with_rope(rope_kind) == kept and best.with_rope(other) == 0
+    expect best.has_feat() == (kept >= 48)
+  }
+}
