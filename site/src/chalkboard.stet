@@ -57,14 +57,14 @@ pub view ChalkboardButton(on.open) {
   </button>
   if @is_open {
     <dialog.Dialog class="chalkboard" aria-label="Things to try" on.close={@is_open = false}>
-      <Chalkboard/>
+      <div class="writing"><Chalkboard/></div>
       <button class="primary" on.click={@is_open = false}>"Back to the ropes"</button>
     </dialog.Dialog>
   }
 }
 
 view Chalkboard() {
-  // The focus starts here, so that a small screen doesn't scroll down to the button.
+  // The focus starts here, so that the arrow keys scroll the writing.
   <h2 tabindex="-1" autofocus>"Things to try"</h2>
   <p>
     "Draw circles anywhere in the yard, or tap ← and → to a beat. Your other hand mirrors you, and "

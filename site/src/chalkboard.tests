@@ -228,3 +228,24 @@ test "another tab's better points aren't lowered by this one's game" {
   expect best_points_on(tab) == ["Best: 50"]
   expect tab.count(css(".toast"), showing: "salt to pepper") == 0
 }
+
+test "all of the way back shows without scrolling, in any window, and the writing can all be read" {
+  set_time_limit(120s)
+  tab = open_page()
+  for (width, height) in [(900, 600), (390, 800), (800, 380), (320, 280), (1920, 1080)] {
+    tab.resize(width, height)
+    tab.click("Chalkboard")
+    wait(500ms)
+    (board, button) = (tab.bounding_box(css("dialog")), tab.bounding_box("Back to the ropes"))
+
+    // The board's frame is 8 pixels wide.
+    expect board.y >= 0.0 and board.y + board.height <= F64(height)
+    expect board.x >= 0.0 and board.x + board.width <= F64(width)
+    expect button.y > board.y and button.y + button.height <= board.y + board.height - 8.0
+    tab.scroll_by(css(".writing"), 0.0, 2000.0)
+    wait(500ms)
+    last_line = tab.bounding_box(css(".best-points"))
+    expect last_line.y > board.y and last_line.y + last_line.height <= button.y
+    tab.click("Back to the ropes")
+  }
+}
