@@ -79,7 +79,7 @@ fn hint_for(call: Call?, is_demo: Bool) -> Text {
 }
 
 view Hint() {
-  if play.is_demo or play.is_idle {
+  if play.has_hint {
     <p class="hint">
       // In Pepper this dot would be a second beat, at the wrong pace.
       if play.call is none { <span class="orbit"></span> }

@@ -24,7 +24,8 @@ pub live mode = @game.mode
 pub live shape = @game.yard.shape()
 pub live tempo = @game.effects.tempo.round_to(2)
 pub live remark = @game.effects.remark
-pub live is_idle = @tempo < 0.4 and not @game.yard.skipping.jumper.doing.is_in_play()
+live is_idle = @tempo < 0.4 and not @game.yard.skipping.jumper.doing.is_in_play()
+pub live has_hint = @is_demo or @is_idle
 
 // There's only a call in Pepper.
 pub live call: Call? = if @mode == :pepper { @game.pepper.call() } else { none }

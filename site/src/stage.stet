@@ -3,6 +3,8 @@ import browser
 import page
 import ./picture/backdrop { paint_backdrop }
 import ./picture/camera { Camera }
+import ./picture/cast
+import ./picture/name_tag { draw_name_tag }
 import ./picture/pen { Pen }
 import ./picture/pointer { draw_pointer }
 import ./picture/scene { draw_scene }
@@ -32,9 +34,11 @@ fn animate(canvas: HTMLCanvasElement) {
 
 fn draw(canvas: HTMLCanvasElement) {
   pen = Pen.for_canvas(canvas) else return
+  camera = camera_for(canvas)
 
   // A new game fades in, since everyone is suddenly back in their places.
-  pen.faded(play.game.seconds * 4.0, () => draw_scene(pen, camera_for(canvas), play.game))
+  pen.faded(play.game.seconds * 4.0, () => draw_scene(pen, camera, play.game))
+  if play.has_hint { draw_name_tag(pen, camera, cast.player(play.game.yard)) }
   if not play.is_demo { draw_pointer(pen, play.input.circling) }
 }
 

@@ -100,6 +100,28 @@ test "no hint covers a child, wherever she is and whatever the window" {
   }
 }
 
+// Whether the tag, which is the only thing of its color, is within a step of the red-capped turner.
+fn is_player_tagged(tab: BrowserTab) -> Bool {
+  foot = camera_of(tab).project(cast.player(Game(:heavy, false).yard).feet[1])
+  any down in 0..8 {
+    tab.color_at(yard, foot.x, foot.y + 4.0 * F64(down))
+      == TestColor { r: 255, g: 211, b: 107, a: 255 }
+  }
+}
+
+test "the player's turner is marked just while the hint shows" {
+  set_time_limit(120s)
+  (width, height) = each((900, 600), (390, 800), (800, 380), (320, 568))
+  tab = open_page()
+  tab.resize(width, height)
+  wait(500ms)
+  expect tab.count(css(".hint")) == 1 and is_player_tagged(tab)
+  tap_keys(tab, 450ms, 3)
+  expect tab.count(css(".hint")) == 0 and not is_player_tagged(tab)
+  wait(3s)
+  expect tab.count(css(".hint")) == 1 and is_player_tagged(tab)
+}
+
 test "circles that pass under a toast go on turning the ropes" {
   set_time_limit(300s)
   tab = open_page()

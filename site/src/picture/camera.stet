@@ -18,6 +18,7 @@ const landmarks = [
 pub data Camera {
   width: F64,
   height: F64,
+  hint_room: F64,
   right: Vec3,
   ahead: Vec3,
   focal_length: F64 = 1.0,
@@ -35,6 +36,7 @@ pub fn Camera.new(width: F64, height: F64, hint_room: F64 = 0.0) -> Camera {
   var camera = Camera {
     width,
     height,
+    hint_room,
     right: Vec3 { x: yaw.cos(), z: -yaw.sin() },
     ahead: Vec3 { x: yaw.sin(), z: yaw.cos() },
   }
