@@ -155,6 +155,8 @@ h1 span {
   line-height: 1.3;
 }
 
+.hint > :only-child { padding-left: 0.4rem }
+
 .hint small {
   display: block;
   color: var(--soft-chalk);

@@ -47,7 +47,7 @@
   display: flex;
   justify-content: center;
   border-block: 0.2rem solid var(--amber);
-  background: rgb(255 176 46 / 0.55);
+  background: rgb(255 176 46 / 0.4);
   transition: left 0.3s;
 }
 

@@ -80,15 +80,20 @@ fn box_above(camera: Camera, foot: Vec3) -> BoundingBox {
   }
 }
 
+// Where the turners stand, and everywhere that the jumper goes.
+fn places_for_feet() -> List<Vec3> {
+  yard_at_rest = Game(:heavy, false).yard
+  turners = [cast.player(yard_at_rest), cast.partner(yard_at_rest)]
+  turners.flat_map(turner => turner.feet[..])
+    + List.filled_by(21, i => Vec3 { z: F64(i) * 0.2 - 2.0 })
+}
+
 test "no hint covers a child, wherever she is and whatever the window" {
   set_time_limit(300s)
   tab = open_page()
   tab.click(each("Rhyme", "Pepper"))
   if each(false, true) { tab.click("Take the ropes") }
-  game = Game(:heavy, false)
-  turners = [cast.player(game.yard), cast.partner(game.yard)]
-  feet = turners.flat_map(turner => turner.feet[..])
-    + List.filled_by(21, i => Vec3 { z: F64(i) * 0.2 - 2.0 })
+  feet = places_for_feet()
   for width in [320, 390, 481, 568, 667, 864, 900, 1280, 1920] {
     for height in [280, 375, 480, 482, 600, 844, 1080] {
       tab.resize(width, height)
@@ -97,6 +102,52 @@ test "no hint covers a child, wherever she is and whatever the window" {
       expect hint.y >= tab.bounding_box(css(".hint-room")).y
         and hint.y + hint.height < camera.height
     }
+  }
+}
+
+fn is_inside(box: BoundingBox, outer: BoundingBox) -> Bool {
+  outer.x <= box.x < box.x + box.width <= outer.x + outer.width
+    and outer.y <= box.y < box.y + box.height <= outer.y + outer.height
+}
+
+test "all of Pepper can be seen, and none of it covers a child or a control" {
+  set_time_limit(300s)
+  tab = open_page()
+  tab.click("Pepper")
+  expect becomes_true(20s, () => tab.is_visible("Faster"))
+  feet = places_for_feet()
+  ticket = [(900, 600), (390, 800), (800, 380)]
+  phones = [(320, 568), (360, 640), (375, 553), (390, 740), (568, 320), (667, 375), (844, 390)]
+  others = [(700, 500), (720, 560), (768, 1024), (880, 700), (1100, 500), (1920, 1080)]
+  tab.set_frame_rate(1)
+  for (width, height) in ticket[..] + phones + others {
+    tab.resize(width, height)
+    (camera, caller) = (camera_of(tab), tab.bounding_box(css(".caller")))
+    expect not feet.any(foot => box_above(camera, foot).overlaps(caller))
+    expect tab.bounding_boxes(css(".beat, .call, .advice, .points, .to-beat"))
+        .count(box => is_inside(box, caller))
+      == 5
+
+    boxes = tab.bounding_boxes(css(".caller, .score, .hint, .gauge, .segmented, .actions"))
+    expect boxes.size == 7 and not tab.overflows_horizontally(css("html, .bar, .segmented"))
+    for i, box in boxes {
+      expect is_inside(box, BoundingBox { x: 0.0, y: 0.0, width: F64(width), height: F64(height) })
+      expect not boxes[..i].any(other => other.overlaps(box))
+    }
+
+    // On a small, upright screen it takes the title's place.
+    expect caller.overlaps(tab.bounding_box(css("h1"))) == (width <= 704 and 480 < height <= 736)
+  }
+}
+
+test "a toast doesn't cover the call" {
+  set_time_limit(120s)
+  tab = open_page()
+  tab.click("Pepper")
+  tap_keys(tab, 556ms, 9)
+  for (width, height) in [(900, 600), (390, 800), (800, 380), (360, 640)] {
+    tab.resize(width, height)
+    expect not tab.bounding_box(css(".toast")).overlaps(tab.bounding_box(css(".caller")))
   }
 }
 
