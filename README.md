@@ -90,10 +90,15 @@ row is tried at 60 moments of a turn. From other paces it can go worse.
 | slow to 0.5 over three seconds | gets out at least nine times in ten |
 | speed up to 1.4 over one second, or to 2.4 over three | gets out, every time |
 | creep up to 2.4 over 14 seconds | gets out, every time |
-| stop dead, lift your finger or leave the yard | gets out at least 19 times in 20 |
+| stop dead, lift your finger, or cross the yard's edge in mid-circle | gets out at least 19 times in 20 |
 | come to rest within a fifth of a second | gets out at least nine times in ten |
 | come to rest over 0.4 to 1 second | gets out at least half the time |
+| break off and head straight for the bar, taking 0.4 seconds | is caught at least half the time |
 | reverse at once | is usually caught |
+
+Heading for the bar is a ragged hand, and no stop until the mouse has left the yard. It catches her
+about one time in four if it takes 0.2 seconds, and about four in five if it takes 0.8. To leave
+safely, stop first.
 
 The rows for stopping dead and within a fifth of a second are also tried at 0.7 and 1.5 turns a
 second, and hold there too. When the taps end, over beats in that range, she gets out at least 19

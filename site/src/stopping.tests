@@ -141,6 +141,23 @@ test "however and whenever a steady pointer stops, she nearly always gets out wi
   expect escapes >= if how == :within_a_fifth_of_a_second { 54 } else { 57 }
 }
 
+// A hand that's still moving hasn't stopped, so nobody carries the swing. This is the limit that
+// README.md warns of. If she gets better, say so there.
+test "heading straight for the bar often catches her, and more often the longer it takes" {
+  set_time_limit(120s)
+  var session = Session(each(RopeKind.heavy, RopeKind.light))
+  (seconds, fewest, most) = each((0.2, 40, 50), (0.4, 20, 30), (0.8, 10, 15))
+  session.circle(1.0, 10.0)
+  var moments = moments_of_a_turn(session, 1.0, 60), escapes = 0
+  for edit moment in moments {
+    moment.head_for(Vec2 { ..moment.controls.circling.pointer, y: 260.0 }, seconds)
+    moment.controls.circling.lift()
+    if gets_out(moment) { escapes += 1 }
+  }
+
+  expect fewest <= escapes <= most
+}
+
 test "whatever their beat, she nearly always gets out with her count when the taps end" {
   set_time_limit(300s)
   kind = each(RopeKind.heavy, RopeKind.light)
