@@ -122,21 +122,27 @@ The points set the call.
 | 48, light cord only | Chili | 1.7 |
 | 60, light cord only | Red hot | 1.9 |
 
-A counted jump scores one point if the jumped rope's latest turn was within 0.08 turns a second of
-the call from before that jump. Any other jump costs nothing, and gets "Faster" or "Slower". While
-your hand is stopped, a jump gets neither a point nor a word. Hopping out keeps the points, and a
-touch sets them to zero, so they never exceed the count.
+It's proved that the points start from zero, and go up by one just when a jump is counted, your hand
+isn't stopped, and the latest turn of the rope that she jumped was within 0.08 turns a second of the
+call from before that jump. A touch sets them to zero, and nothing else lowers them, so hopping out
+keeps the points and the call. They never exceed the count, and Rhyme has none. It's also proved
+that any other jump gets "Faster" if it was too slow and "Slower" if it was too fast, and that a
+jump with your hand stopped gets neither. The rules above hold in Pepper too.
 
-The beat is a mark that goes round, and pulses twice a turn. It eases up to a new call over two
+**The beat** is a mark that goes round, and pulses twice a turn. It eases up to a new call over two
 seconds, and drops at once after a touch. A hand that follows it exactly, by circles or taps, takes
-her through every call without her leaving. The chalkboard keeps the best points for each rope, and
-48 of them earn "Salt to pepper". Pepper's jumps and shapes count toward the other records too.
+her through every call without her leaving, and has 48 points within 45 seconds. All of that is only
+tested. Jumps are judged by the call and not by the beat, so a few get "Faster" as it eases up.
 
 **The records are earned.** It's proved that a game's best is the highest count that it reached.
 Adding a game to the records raises that rope's best to it, and never lowers a best, loses a feat or
 credits the other rope. It adds a feat just when that game has reached 24 or 100 jumps, or has kept
 the shape for the last 2.5 seconds, or 0.8 for a tangle. A demonstration has nothing to add. The
 compiler checks that only chalking up a game can save the records.
+
+Pepper's jumps and shapes count toward those too. It's proved that a game's best points are the most
+that it reached, and that adding it raises that rope's best points to them, and never lowers them or
+credits the other rope. "Salt to pepper" is done just when either rope's best points are 48 or more.
 
 ### Where the proofs stop
 
@@ -154,7 +160,8 @@ panics. No rule relies on a check at run time. These are only tested:
 - When she takes off once she's in, measuring how far a rope is from where she expected it, which
   way she leaves, and walking off after a trip.
 - That the page chalks up the game that's being played and saves it, even from two tabs at once.
-- The pointer, fingers and keys, and what the page shows, including that the hint covers nobody.
+- The pointer, fingers and keys, and what the page shows, including that the hint covers nobody,
+  and that the call covers nobody in 16 sizes of window.
 
 The tests check when each sound is due, and that playing them breaks nothing. Nobody has listened to
 them, and the feel was tuned with simulated hands.
@@ -163,6 +170,12 @@ them, and the feel was tuned with simulated hands.
 
 - Changing the game or the rope, or changing between the demonstration and your own hand, starts a
   new game.
+- "Faster" or "Slower" stays until the next jump or a touch, and for 1.5 seconds at most.
+- In Pepper the rhyme's tune isn't sung, so that the beat can be heard. The mark goes clockwise, but
+  you can circle either way. It still goes round if you've asked for less motion.
+- On a small, upright screen, the call takes the title's place.
+- The best points are saved apart from the other records, so that a tab that's still running the
+  page from before Pepper can't lose either.
 - A rope has to slow a little below the pace at which it broke before its loops join up again.
 - Letting go of the mouse's button isn't a stop, and the chalkboard doesn't stop a demonstration.
 - The hint has a strip at the foot of the yard, and the camera keeps the children above it. While it
@@ -179,13 +192,14 @@ them, and the feel was tuned with simulated hands.
 
 | In site/src | |
 |-|-|
-| rules/ | The jumper, her prediction and the count, in whole millimeters and ticks. Start at skipping.stet |
+| rules/ | The jumper, her prediction, the count and the points, in whole millimeters and ticks. Start at skipping.stet |
 | physics/ | The hand, the ropes and their collisions. yard.stet joins them to the rules |
 | controls/ | Turning a pointer or taps into a place for the hand |
 | picture/ | The camera and everything that's drawn |
-| game.stet, play.stet | One game, and the page's state |
-| app.stet, stage.stet, gauge.stet, chalkboard.stet | The views |
+| game.stet, beat.stet, play.stet | One game, Pepper's beat, and the page's state |
+| app.stet, stage.stet, caller.stet, gauge.stet, chalkboard.stet | The views |
 
 The page uses Stet's look, icons, dialog, toasts and tooltips. It leaves out widgets/shortcuts, as
 its only keys are a beat and not commands, and extra/gestures, which pans and zooms and doesn't
-follow a mouse that isn't pressed.
+follow a mouse that isn't pressed. The game is chosen by the look's segmented buttons and not by
+widgets/tabs, whose arrow keys would change the game as you tapped.
