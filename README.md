@@ -13,7 +13,8 @@ jumper watches your rhythm, runs in when it looks steady, and hops out when it g
 - The page opens on a demonstration, whose pace you set by dragging the dot on the gauge. The
   chalkboard has things to try and your bests, which stay in your browser. Sound starts off.
 - There are two games. In **Rhyme,** which the page opens on, she skips to a rhyme at any pace you
-  like. In **Pepper,** the pace is called and keeps rising, and there's a beat to follow.
+  like. In **Pepper,** the pace is called and keeps rising, and there's a beat to follow, which
+  the demonstration follows too.
 
 It's written in Stet, whose pages are experimental. It has only been tried in Chromium.
 

@@ -100,7 +100,9 @@ test "the rhyme moves on by a beat with each jump" {
 }
 
 test "sound starts off, and turning it on or off doesn't disturb the game" {
+  set_time_limit(120s)
   tab = open_page()
+  tab.click(each("Rhyme", "Pepper"))
   expect tab.attribute("Sound", "aria-pressed") == "false"
   tab.click("Sound")
   wait(7s)
