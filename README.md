@@ -9,7 +9,8 @@ jumper watches your rhythm, runs in when it looks steady, and hops out when it g
 - About one turn a second makes an arch that she'll jump. Hurry, and it breaks into two loops and
   then three. Keep changing direction, or tap in short bursts, and the ropes tangle.
 - You can stop for a rest. The turners keep the swing going while she hops out with her count.
-- Heavy rope bellies out further, pulls your partner harder and breaks sooner than light cord.
+- Heavy rope bellies out further, pulls your partner harder and breaks sooner than light cord. You
+  can change ropes and carry on, with your count and your points.
 - The page opens on a demonstration, whose pace you set by dragging the dot on the gauge. The
   chalkboard has things to try and your bests, which stay in your browser. Sound starts off.
 - There are two games. In **Rhyme,** which the page opens on, she skips to a rhyme at any pace you
@@ -21,6 +22,14 @@ It's written in Stet, whose pages are experimental. It has only been tried in Ch
     stet run --watch                    # serves it at http://127.0.0.1:8080
     stet prove --thorough               # proves the claims
     stet test --thorough --scripts      # runs the tests, many of them in Chromium
+
+## An open question
+
+**Whose best is a count that was made with both ropes?** The ticket on changing ropes doesn't say,
+and a best has always had to be reached with that very rope. So each rope's best takes only its own
+share. After 50 jumps with heavy rope and 10 more with light cord, the count is 60, and the bests are
+50 and 10. Points go the same way. The count can therefore be above "Your best". The feats name no
+rope, so they go by the whole count and the whole points.
 
 ## The rules
 
@@ -73,6 +82,7 @@ stopped:
 
 - a second after the last tap, unless the pointer is moving
 - when your finger lifts, the mouse leaves the yard or the chalkboard opens
+- when you choose the other rope, unless she's waiting
 - when the pointer is **at rest: within 1.5 pixels of one spot for 60 ms,** and at least two frames
 
 It's proved that at every other tick the hand that's drawn makes for where you aim it. It's also
@@ -135,6 +145,13 @@ seconds, and drops at once after a touch. A hand that follows it exactly, by cir
 her through every call without her leaving, and has 48 points within 45 seconds. All of that is only
 tested. Jumps are judged by the call and not by the beat, so a few get "Faster" as it eases up.
 
+**The ropes never change while she's between them, and changing them keeps the count and the
+points.** If she's waiting, they change at once. Otherwise choosing stops your hand, and they change
+once she's back in her place, whether she hopped out or was caught. Choosing the ropes in your hands
+again calls that off, though she still hops out. The button shows your choice, and the rest of the
+page goes by the ropes in your hands. The new ropes start slack, and she watches them afresh. The
+call is the one for your points with the new rope, and the beat eases up to it or drops at once.
+
 **The records are earned.** It's proved that a game's best is the highest count that it reached.
 Adding a game to the records raises that rope's best to it, and never lowers a best, loses a feat or
 credits the other rope. It adds a feat just when that game has reached 24 or 100 jumps, or has kept
@@ -169,8 +186,8 @@ them, and the feel was tuned with simulated hands.
 
 ## Where the brief was silent
 
-- Changing the game or the rope, or changing between the demonstration and your own hand, starts a
-  new game.
+- Changing the game, or changing between the demonstration and your own hand, starts a new game with
+  the rope that you last chose. Changing ropes in a demonstration starts a new one.
 - "Faster" or "Slower" stays until the next jump or a touch, and for 1.5 seconds at most.
 - In Pepper the rhyme's tune isn't sung, so that the beat can be heard. The mark goes clockwise, but
   you can circle either way. It still goes round if you've asked for less motion.
