@@ -9,6 +9,7 @@ import ./physics/yard { Yard, tick_seconds }
 import ./rope_kind { RopeKind }
 import ./rules/memory { ticks_per_second }
 import ./rules/pepper { Pepper, points_after }
+import ./shares { Shares }
 
 pub table Mode | label: Str {
   rhyme        | "Rhyme"
@@ -37,6 +38,10 @@ pub type Game {
   pub readonly seconds: F64 = 0.0,
   pub readonly best_count: Int = 0,
   pub readonly best_points: Int = 0,
+
+  // How much of the count, and of the points, was made with each rope.
+  pub readonly count_shares: Shares = Shares(),
+  pub readonly point_shares: Shares = Shares(),
   shape_age: Int = 0,
   listener: Listener = Listener(),
   unspent_seconds: F64 = 0.0,
@@ -153,6 +158,8 @@ fn Game.tick(edit self, aim: Vec2, is_stopped: Bool) -> List<Cue> {
   @shape_age = if @yard.shape() == shape_before { @shape_age + 1 } else { 0 }
   @best_count = max(@best_count, @yard.skipping.tally.count)
   @best_points = max(@best_points, @pepper.points)
+  @count_shares.follow(@yard.skipping.tally.count, @rope_kind)
+  @point_shares.follow(@pepper.points, @rope_kind)
   @history = proof_only(@history + [@yard])
   @scores = proof_only(@scores + [@pepper.points])
   @effects.tick(@yard, slaps, @mode == :rhyme)

@@ -4,6 +4,7 @@ import ./game { Game }
 import ./physics/shape { Shape }
 import ./rhyme { rhyme_length }
 import ./rope_kind { RopeKind }
+import ./shares { ByRope }
 
 pub table Feat | label: Str        | how: Str {
   arch         | "A smooth arch"   | "Circle about once a second."
@@ -17,8 +18,15 @@ pub table Feat | label: Str        | how: Str {
 expect rhyme_length == 24
 
 // `shape` is one that the ropes have held for a moment, and `best` and `points` are the game's
-// highest count and points. The fields are private, so the page can only get one from `showing_of`.
-pub type Showing { rope_kind: RopeKind, best: Int, shape: Shape?, points: Int = 0 }
+// highest count and points. The feats go by those, and a rope's bests by the most that was made
+// with it. The fields are private, so the page can only get one from `showing_of`.
+pub type Showing {
+  best: Int,
+  shape: Shape?,
+  points: Int = 0,
+  best_by_rope: ByRope = ByRope {},
+  points_by_rope: ByRope = ByRope {},
+}
 
 spec fn has_earned(game: Game, feat: Feat) -> Bool {
   match feat {
@@ -35,18 +43,20 @@ spec fn has_earned(game: Game, feat: Feat) -> Bool {
 pub fn showing_of(game: Game) -> Showing? {
   claim (result is none) == game.is_demo
   claim if result is some(showing) {
-    showing.rope_kind == game.rope_kind
-      and showing.best == game.best_count
+    showing.best == game.best_count
       and showing.points == game.best_points
+      and showing.best_by_rope == game.count_shares.best
+      and showing.points_by_rope == game.point_shares.best
       and every feat: Feat { showing.achieves(feat) == has_earned(game, feat) }
   }
 
   if game.is_demo { return none }
   Showing {
-    rope_kind: game.rope_kind,
     best: game.best_count,
     shape: game.held_shape(),
     points: game.best_points,
+    best_by_rope: game.count_shares.best,
+    points_by_rope: game.point_shares.best,
   }
 }
 
@@ -79,21 +89,17 @@ pub fn Records.new_feats(self, showing: Showing) -> List<Feat> {
 
 pub fn Records.is_beaten_by(self, showing: Showing) -> Bool {
   claim result
-    == (showing.best > @best(showing.rope_kind)
+    == ((any kind: RopeKind { showing.best_by_rope.with_rope(kind) > @best(kind) })
       or any feat: Feat { showing.achieves(feat) and not @feats.has(feat) })
 
-  showing.best > @best(showing.rope_kind) or not @new_feats(showing).is_empty()
+  bests = showing.best_by_rope
+  bests.heavy > @heavy_best or bests.light > @light_best or not @new_feats(showing).is_empty()
 }
 
 pub fn Records.add(edit self, showing: Showing) {
   // A record is never lowered or lost, and one rope's count isn't credited to the other.
   claim every kind: RopeKind {
-    @best(kind)
-      == if kind == showing.rope_kind {
-        max(old @best(kind), showing.best)
-      } else {
-        old @best(kind)
-      }
+    @best(kind) == max(old @best(kind), showing.best_by_rope.with_rope(kind))
   }
 
   claim every feat in old @feats { @feats.has(feat) }
@@ -104,10 +110,8 @@ pub fn Records.add(edit self, showing: Showing) {
   }
 
   @feats.extend(@new_feats(showing))
-  match showing.rope_kind {
-    :heavy => @heavy_best = max(@heavy_best, showing.best)
-    :light => @light_best = max(@light_best, showing.best)
-  }
+  @heavy_best = max(@heavy_best, showing.best_by_rope.heavy)
+  @light_best = max(@light_best, showing.best_by_rope.light)
 }
 
 // These are saved apart from the Records. A tab that's still running the page from before Pepper
@@ -135,20 +139,18 @@ pub fn BestPoints.gains_feat(self, showing: Showing) -> Bool {
 }
 
 pub fn BestPoints.is_beaten_by(self, showing: Showing) -> Bool {
-  showing.points > @with_rope(showing.rope_kind)
+  showing.points_by_rope.heavy > @heavy or showing.points_by_rope.light > @light
 }
 
 pub fn BestPoints.add(edit self, showing: Showing) {
   // A best is never lowered, and only rises to what was reached with that very rope.
-  claim @with_rope(showing.rope_kind) == max(old @with_rope(showing.rope_kind), showing.points)
   claim every kind: RopeKind {
-    kind == showing.rope_kind or @with_rope(kind) == old @with_rope(kind)
+    @with_rope(kind) == max(old @with_rope(kind), showing.points_by_rope.with_rope(kind))
   }
 
-  claim @has_feat() == (old @has_feat() or showing.points >= 48)
+  claim @has_feat()
+    == (old @has_feat() or any kind: RopeKind { showing.points_by_rope.with_rope(kind) >= 48 })
 
-  match showing.rope_kind {
-    :heavy => @heavy = max(@heavy, showing.points)
-    :light => @light = max(@light, showing.points)
-  }
+  @heavy = max(@heavy, showing.points_by_rope.heavy)
+  @light = max(@light, showing.points_by_rope.light)
 }

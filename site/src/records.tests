@@ -1,5 +1,7 @@
-fn feats_for(shape: Shape) -> List<Feat> {
-  Records {}.new_feats(Showing { rope_kind: :heavy, best: 0, shape })
+fn feats_for(shape: Shape) -> List<Feat> { Records {}.new_feats(Showing { best: 0, shape }) }
+
+fn all_with(kind: RopeKind, amount: Size) -> ByRope {
+  if kind == :heavy { ByRope { heavy: amount } } else { ByRope { light: amount } }
 }
 
 test "each shape earns its own feat" {
@@ -11,7 +13,7 @@ test "each shape earns its own feat" {
 test "counts earn their feats once, on the very jump" {
   var records = Records {}
   for (best, feat_count) in [(23, 0), (24, 1), (99, 1), (100, 2), (101, 2)] {
-    showing = Showing { rope_kind: :light, best, shape: none }
+    showing = Showing { best, shape: none, best_by_rope: all_with(:light, best) }
     expect records.is_beaten_by(showing)
     records.add(showing)
     expect records.feats.size == feat_count and not records.is_beaten_by(showing)
@@ -25,10 +27,22 @@ test "48 points with either rope earn the seventh feat, and a worse game takes n
   (rope_kind, other) = each((RopeKind.heavy, RopeKind.light), (RopeKind.light, RopeKind.heavy))
   games = [(0, false, 0), (47, true, 47), (48, true, 48), (3, false, 48), (49, true, 49)]
   for (points, is_better, kept) in games {
-    showing = Showing { rope_kind, best: 200, shape: none, points }
+    showing = Showing {
+      best: 200,
+      shape: none,
+      points,
+      points_by_rope: all_with(rope_kind, points),
+    }
+
     expect best.is_beaten_by(showing) == is_better and best.gains_feat(showing) == (points == 48)
     best.add(showing)
     expect best.with_rope(rope_kind) == kept and best.with_rope(other) == 0
     expect best.has_feat() == (kept >= 48)
   }
+}
+
+test "a count made with both ropes earns its feat, and each rope gets only its own share" {
+  var records = Records { heavy_best: 15, light_best: 3 }
+  records.add(Showing { best: 24, shape: none, best_by_rope: ByRope { heavy: 14, light: 10 } })
+  expect records == Records { heavy_best: 15, light_best: 10, feats: [:whole_rhyme] }
 }

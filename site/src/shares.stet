@@ -1,0 +1,55 @@
+// Splitting a count, or the points, between the ropes that it was made with.
+import ./rope_kind { RopeKind }
+
+pub data ByRope { heavy: Size = 0, light: Size = 0 }
+
+pub fn ByRope.with_rope(self, kind: RopeKind) -> Int {
+  if kind == :heavy { @heavy } else { @light }
+}
+
+// The total has moved by `gain` to `total`, with this rope in hand. That rope gets the gain and the
+// other gets nothing, and a total of zero leaves neither with any.
+pub spec fn ByRope.follows(self, before: ByRope, total: Int, gain: Int, in_hand: RopeKind) -> Bool {
+  every kind: RopeKind {
+    @with_rope(kind)
+      == if total == 0 {
+        0
+      } else {
+        before.with_rope(kind) + if kind == in_hand { gain } else { 0 }
+      }
+  }
+}
+
+pub type Shares {
+  pub readonly now: ByRope = ByRope {},
+  pub readonly best: ByRope = ByRope {},
+
+  // The shares at the start and after each step, which only the proofs look at.
+  pub readonly past: ProofOnly<List<ByRope>> = proof_only([ByRope {}]),
+}
+  claim @past.size > 0 and @past[0] == ByRope {} and @past[@past.size - 1] == @now
+
+  // A rope's best is the most that its own share has been.
+  claim every shares in @past { shares.heavy <= @best.heavy and shares.light <= @best.light }
+  claim any shares in @past { shares.heavy == @best.heavy }
+  claim any shares in @past { shares.light == @best.light }
+
+pub fn Shares.new() -> Shares { Shares {} }
+
+pub fn Shares.total(self) -> Int { @now.heavy + @now.light }
+
+// Call this at each step of a game, with a total that only ever falls to zero.
+pub fn Shares.follow(edit self, total: Int, in_hand: RopeKind) {
+  require total == 0 or total >= @total()
+  claim @total() == total and @now.follows(old @now, total, total - old @total(), in_hand)
+  claim @past == old @past + [@now]
+
+  @now = match in_hand {
+    _ if total == 0 => ByRope {}
+    :heavy => ByRope { ..@now, heavy: total - @now.light }
+    :light => ByRope { ..@now, light: total - @now.heavy }
+  }
+
+  @best = ByRope { heavy: max(@best.heavy, @now.heavy), light: max(@best.light, @now.light) }
+  @past = proof_only(@past + [@now])
+}
