@@ -25,18 +25,22 @@ pub fn Beat.angle(self) -> F64 { tau * @turned }
 // There's a pulse for each half turn, as there's a tap. This jumps to 1 at each, and fades to 0.
 pub fn Beat.pulse(self) -> F64 { (1.0 - (2.0 * @turned).floor_mod(1.0)).pow(3.0) }
 
-// Returns true if there's a pulse at this tick.
-pub fn Beat.tick(edit self, call: Call) -> Bool {
+// It starts to rise to a faster call, and drops at once to a slower one.
+pub fn Beat.hear(edit self, call: Call) {
   if call != @call {
     @ticks_to_rise = if call.pace > @call.pace { rising_ticks } else { 0 }
   }
 
   @call = call
+  if not @is_rising() { @tempo = call.tempo() }
+}
+
+// Returns true if there's a pulse at this tick.
+pub fn Beat.tick(edit self, call: Call) -> Bool {
+  @hear(call)
   if @is_rising() {
     @tempo += (call.tempo() - @tempo) / F64(@ticks_to_rise)
     @ticks_to_rise -= 1
-  } else {
-    @tempo = call.tempo()
   }
 
   was_in_first_half = @turned < 0.5

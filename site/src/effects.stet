@@ -36,6 +36,13 @@ pub fn Effects.tick(edit self, yard: Yard, slaps: [Slap], has_rhyme: Bool) {
   @keep_up_with(remark_on(yard))
 }
 
+// The new ropes are still, so they have no blur, and the gauge starts from zero.
+pub fn Effects.change_ropes(edit self) {
+  @first_trail.clear()
+  @second_trail.clear()
+  @tempo = 0.0
+}
+
 fn Effects.keep_up_with(edit self, latest: Remark) {
   @remark_age += tick_seconds
   if latest != @remark and (latest.is_urgent or @remark_age > shortest_remark) {

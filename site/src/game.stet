@@ -25,13 +25,16 @@ fn shortest_hold(shape: Shape) -> Int {
 }
 
 pub type Game {
-  // These three hold from a game's start to its finish, so that unlike counts never mix.
+  // These two hold from a game's start to its finish, so that unlike counts never mix.
   pub readonly is_demo: Bool,
-  pub readonly rope_kind: RopeKind,
   pub readonly mode: Mode,
+
+  // The ropes in the player's hands, and the ones last chosen, which wait until she's in her place.
+  pub readonly rope_kind: RopeKind,
+  pub readonly chosen_rope: RopeKind,
   pub readonly yard: Yard,
 
-  // In a game of Rhyme, these two stay as they start.
+  // In a game of Rhyme, these two stay at Salt.
   pub readonly pepper: Pepper,
   pub readonly beat: Beat = Beat(),
   pub readonly effects: Effects = Effects(),
@@ -46,32 +49,46 @@ pub type Game {
   listener: Listener = Listener(),
   unspent_seconds: F64 = 0.0,
 
-  // The yard and the points at the start and after every tick, which only the proofs look at.
+  // A choice of rope stops the hand for the next tick, even if it has moved again by then.
+  is_stop_due: Bool = false,
+
+  // The yard, the ropes in hand and the points, at the start and after every step. A step is a tick
+  // or a change of ropes. Only the proofs look at these.
   pub readonly history: ProofOnly<List<Yard>>,
+  pub readonly kinds: ProofOnly<List<RopeKind>>,
   pub readonly scores: ProofOnly<List<Int>> = proof_only([0]),
 }
   // A game starts from nothing, and the rules are all that ever moves the jumper or the count.
   claim @history.size > 0 and @history[0].skipping.is_new()
-  claim every tick in 1..@history.size { @history[tick].follows(@history[tick - 1]) }
-  claim identical(@history[@history.size - 1], @yard)
+  claim @kinds.size == @history.size
+  claim every step in 1..@history.size {
+    (before, now) = (@history[step - 1], @history[step])
+    if @kinds[step] == @kinds[step - 1] {
+      now.follows(before)
+    } else {
+      now.skipping.carries_on_from(before.skipping) and now.shape() == :slack
+    }
+  }
+  claim identical(@history[@history.size - 1], @yard) and @kinds[@kinds.size - 1] == @rope_kind
+  claim every step, yard in @history { yard.is_made_of(@kinds[step].material()) }
 
-  // Its best is the highest count that it has reached, even for one tick, with the rope that it
-  // names.
+  // Its best is the highest count that it has reached, even for one tick.
   claim every yard in @history { yard.skipping.tally.count <= @best_count }
   claim any yard in @history { yard.skipping.tally.count == @best_count }
-  claim @yard.is_made_of(@rope_kind.material())
 
   // The points start from nothing too. Only Pepper's rule moves them, and only in Pepper.
   claim @scores.size == @history.size and @scores[0] == 0
-  claim every tick in 1..@history.size {
-    (before, now) = (@history[tick - 1], @history[tick])
-    @scores[tick]
+  claim every step in 1..@history.size {
+    (before, now) = (@history[step - 1], @history[step])
+    @scores[step]
       == if @mode == :rhyme {
         0
+      } else if @kinds[step] != @kinds[step - 1] {
+        @scores[step - 1]
       } else {
         points_after(
-          @scores[tick - 1],
-          @rope_kind,
+          @scores[step - 1],
+          @kinds[step],
           before.skipping.tally.count,
           now.skipping,
           now.is_stopped,
@@ -84,7 +101,7 @@ pub type Game {
   claim @pepper.points <= @yard.skipping.tally.count
   claim (every points in @scores { points <= @best_points }) and @scores.has(@best_points)
 
-  // `shape_age` is the number of ticks since the ropes last changed shape.
+  // `shape_age` is the number of steps since the ropes last changed shape.
   claim 0 <= @shape_age < @history.size
   claim every tick in @history.size - 1 - @shape_age..@history.size {
     @history[tick].shape() == @yard.shape()
@@ -96,21 +113,32 @@ pub type Game {
   // Nothing rewrites a game's past, or changes what kind of game it is.
   claim every method {
     @is_demo == old @is_demo
-      and @rope_kind == old @rope_kind
       and @mode == old @mode
       and @history.size >= old @history.size
       and identical(@history[..old @history.size], old @history[..])
+      and @kinds[..old @kinds.size] == old @kinds[..]
   }
 
 pub fn Game.new(rope_kind: RopeKind, is_demo: Bool, mode: Mode = :rhyme) -> Game {
   claim result.rope_kind == rope_kind and result.is_demo == is_demo and result.history.size == 1
-  claim result.mode == mode
+  claim result.mode == mode and result.chosen_rope == rope_kind
 
   yard = Yard(rope_kind.material())
-  Game { is_demo, rope_kind, mode, history: proof_only([yard]), yard, pepper: Pepper(rope_kind) }
+  Game {
+    is_demo,
+    mode,
+    rope_kind,
+    chosen_rope: rope_kind,
+    history: proof_only([yard]),
+    kinds: proof_only([rope_kind]),
+    yard,
+    pepper: Pepper(rope_kind),
+  }
 }
 
 pub fn Game.count(self) -> Int { @yard.skipping.tally.count }
+
+fn Game.is_waiting(self) -> Bool { @yard.skipping.jumper.doing == :waiting }
 
 // The ropes have been in this shape for the last 2.5 seconds without a break, or 0.8 for a tangle.
 pub spec fn Game.has_held(self, shape: Shape) -> Bool {
@@ -126,6 +154,34 @@ pub fn Game.held_shape(self) -> Shape? {
   claim every shape: Shape { (result == shape) == @has_held(shape) }
 
   if @shape_age >= shortest_hold(@yard.shape()) { @yard.shape() } else { none }
+}
+
+// The ropes change at once if she's waiting. Otherwise the hand stops, so that she comes out.
+pub fn Game.choose_rope(edit self, edit controls: Controls, kind: RopeKind) {
+  if kind == @chosen_rope { return }
+  @chosen_rope = kind
+  if not @is_waiting() {
+    controls.stop()
+    @is_stop_due = true
+  }
+
+  @change_ropes_if_due()
+}
+
+fn Game.change_ropes_if_due(edit self) {
+  if @chosen_rope == @rope_kind or not @is_waiting() { return }
+  shape_before = @yard.shape()
+  @rope_kind = @chosen_rope
+  @yard.change_ropes(@rope_kind.material())
+  @pepper.change_ropes(@rope_kind)
+  @beat.hear(@pepper.call())
+  @effects.change_ropes()
+  @shape_age = if @yard.shape() == shape_before { @shape_age + 1 } else { 0 }
+  @count_shares.follow(@yard.skipping.tally.count, @rope_kind)
+  @point_shares.follow(@pepper.points, @rope_kind)
+  @history = proof_only(@history + [@yard])
+  @kinds = proof_only(@kinds + [@rope_kind])
+  @scores = proof_only(@scores + [@pepper.points])
 }
 
 // Plays on for the length of a frame, and returns what there was to hear.
@@ -144,7 +200,8 @@ pub fn Game.advance(
 
     // A demonstration of Pepper has no pace of its own.
     if @is_demo and @mode == :pepper { aim = Vec2.at_angle(@beat.angle()) }
-    cues.extend(@tick(aim, controls.is_stopped() and not @is_demo))
+    cues.extend(@tick(aim, @is_stop_due or (controls.is_stopped() and not @is_demo)))
+    @change_ropes_if_due()
   }
 
   cues
@@ -154,6 +211,7 @@ fn Game.tick(edit self, aim: Vec2, is_stopped: Bool) -> List<Cue> {
   (shape_before, count_before) = (@yard.shape(), @yard.skipping.tally.count)
   slaps = @yard.tick(aim, is_stopped: is_stopped)
   if @mode == :pepper { @pepper.tick(count_before, @yard.skipping, is_stopped) }
+  @is_stop_due = false
   @seconds += tick_seconds
   @shape_age = if @yard.shape() == shape_before { @shape_age + 1 } else { 0 }
   @best_count = max(@best_count, @yard.skipping.tally.count)
@@ -161,6 +219,7 @@ fn Game.tick(edit self, aim: Vec2, is_stopped: Bool) -> List<Cue> {
   @count_shares.follow(@yard.skipping.tally.count, @rope_kind)
   @point_shares.follow(@pepper.points, @rope_kind)
   @history = proof_only(@history + [@yard])
+  @kinds = proof_only(@kinds + [@rope_kind])
   @scores = proof_only(@scores + [@pepper.points])
   @effects.tick(@yard, slaps, @mode == :rhyme)
   var cues = @listener.hear(@yard.skipping, slaps, tick_seconds)

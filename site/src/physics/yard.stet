@@ -58,6 +58,16 @@ pub fn Yard.new(material: Material) -> Yard {
   Yard { first: Rope(material, -lane), second: Rope(material, lane) }
 }
 
+// Everything but the jumper and her count is as in a new yard.
+pub fn Yard.change_ropes(edit self, material: Material) {
+  proved require @skipping.jumper.doing == :waiting
+  claim @skipping.carries_on_from(old @skipping) and @is_made_of(material)
+  claim @shape() == :slack
+
+  @skipping.change_ropes()
+  self = Yard { ..Yard(material), skipping: @skipping }
+}
+
 pub fn Yard.material(self) -> Material { @first.material }
 pub fn Yard.shape(self) -> Shape { @shapes.current() }
 

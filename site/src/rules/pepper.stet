@@ -82,6 +82,12 @@ pub fn Pepper.new(rope_kind: RopeKind) -> Pepper { Pepper { rope_kind } }
 
 pub fn Pepper.call(self) -> Call { call_at(@points, @rope_kind) }
 
+pub fn Pepper.change_ropes(edit self, kind: RopeKind) {
+  claim @rope_kind == kind and @points == old @points
+
+  @rope_kind = kind
+}
+
 // Call this after each tick of `skipping`, with the count that it had before.
 pub fn Pepper.tick(edit self, count_before: Size, skipping: Skipping, is_stopped: Bool) {
   claim @rope_kind == old @rope_kind

@@ -30,6 +30,25 @@ pub spec fn Skipping.is_new(self) -> Bool {
     and @second.seen.is_empty()
 }
 
+// She's waiting where she was, with the count that she had, and has seen nothing of the new ropes.
+pub spec fn Skipping.carries_on_from(self, before: Skipping) -> Bool {
+  before.jumper.doing == :waiting
+    and identical(@jumper, before.jumper)
+    and @tally.count == before.tally.count
+    and @first.seen.is_empty()
+    and @second.seen.is_empty()
+}
+
+// The old ropes' turns say nothing about the new ones, so she has to watch those afresh.
+pub fn Skipping.change_ropes(edit self) {
+  proved require @jumper.doing == :waiting
+  claim @carries_on_from(old self)
+
+  @first = Memory()
+  @second = Memory()
+  @tally.forget_ropes()
+}
+
 // What she remembers of the rope that she cleared in her latest counted jump.
 pub fn Skipping.jumped_rope(self) -> read Memory {
   if @tally.has_jumped_first { @first } else { @second }

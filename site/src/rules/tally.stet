@@ -78,6 +78,15 @@ pub fn Tally.new() -> Tally {
   Tally {}
 }
 
+// The count stays, and no rope is on its way under her any more.
+pub fn Tally.forget_ropes(edit self) {
+  claim @count == old @count and @is_jump_spent == old @is_jump_spent
+  claim @first.seen.is_empty() and @second.seen.is_empty()
+
+  @first = Crossing {}
+  @second = Crossing {}
+}
+
 pub spec fn Tally.sees_a_pass(self, glance: Glance) -> Bool {
   @first.is_completed_by(glance.first) or @second.is_completed_by(glance.second)
 }
