@@ -104,7 +104,7 @@ view ModeChoice() {
 view RopeChoice() {
   <div class="segmented" role="group" aria-label="Rope">
     for kind in RopeKind.all {
-      <button aria-pressed={kind == play.rope_kind} on.click={play.choose_rope(kind)}>
+      <button aria-pressed={kind == play.chosen_rope} on.click={play.choose_rope(kind)}>
         {kind.label}
       </button>
     }

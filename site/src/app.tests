@@ -76,7 +76,7 @@ test "taking the ropes starts a new game, with the ropes at rest and a hint" {
   expect tab.count(css(".hint")) == 0
 }
 
-test "another rope starts a new game, and the same rope doesn't" {
+test "another rope starts a new demonstration, and the same rope doesn't" {
   tab = open_page()
   wait(7s)
   before = count_on(tab)

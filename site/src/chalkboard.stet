@@ -76,6 +76,10 @@ view Chalkboard() {
     "with light cord, chili and red hot. Circle along with the mark, or tap on each pulse. Each jump "
     "at the called pace is a point. Hopping out keeps your points, and a touch loses them."
   </p>
+  <p>
+    "You can change ropes and carry on: your count and points stay, and the ropes change once she's "
+    "out. Each rope's bests take only the jumps that were made with it."
+  </p>
   <ul>
     for feat in @rows {
       <li class.done={feat.is_done}>

@@ -20,6 +20,7 @@ var held_pointer: Int? = none
 pub live is_demo = @game.is_demo
 pub live count = @game.count()
 pub live rope_kind = @game.rope_kind
+pub live chosen_rope = @game.chosen_rope
 pub live mode = @game.mode
 pub live shape = @game.yard.shape()
 pub live tempo = @game.effects.tempo.round_to(2)
@@ -41,18 +42,22 @@ pub fn advance(seconds: F64) {
 
 pub fn set_demo(is_wanted: Bool) {
   if is_wanted == @game.is_demo { return }
-  @game = Game(@game.rope_kind, is_wanted, mode: @game.mode)
+  @game = Game(@game.chosen_rope, is_wanted, mode: @game.mode)
   @input.circling.forget_turns()
 }
 
 pub fn set_demo_tenths(tenths: Int) { @demo_tenths = tenths }
 
 pub fn choose_rope(kind: RopeKind) {
-  if kind != @game.rope_kind { @game = Game(kind, @game.is_demo, mode: @game.mode) }
+  if not @game.is_demo {
+    @game.choose_rope(edit @input, kind)
+  } else if kind != @game.rope_kind {
+    @game = Game(kind, true, mode: @game.mode)
+  }
 }
 
 pub fn choose_mode(wanted: Mode) {
-  if wanted != @game.mode { @game = Game(@game.rope_kind, @game.is_demo, mode: wanted) }
+  if wanted != @game.mode { @game = Game(@game.chosen_rope, @game.is_demo, mode: wanted) }
 }
 
 pub fn press(event: PointerEvent) {
