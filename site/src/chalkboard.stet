@@ -10,6 +10,9 @@ import ./rope_kind { RopeKind }
 live saved = storage.slot("records", Records {})
 live saved_points = storage.slot("points", BestPoints {})
 
+// Whether the seventh feat was earned with both ropes together, which neither rope's best shows.
+live saved_shared_feat = storage.slot("salt_to_pepper", false)
+
 pub fn best(kind: RopeKind) -> Int { @saved.value.best(kind) }
 pub fn best_points(kind: RopeKind) -> Int { @saved_points.value.with_rope(kind) }
 
@@ -21,9 +24,11 @@ pub fn chalk_up(game: Game) {
     @saved.change(it => it.add(showing))
   }
 
-  if @saved_points.value.is_beaten_by(showing) {
-    if @saved_points.value.gains_feat(showing) { announce(salt_to_pepper) }
-    @saved_points.change(it => it.add(showing))
+  gains_feat = @saved_points.value.gains_feat(showing) and not @saved_shared_feat.value
+  if @saved_points.value.is_beaten_by(showing) { @saved_points.change(it => it.add(showing)) }
+  if gains_feat {
+    announce(salt_to_pepper)
+    if not @saved_points.value.has_feat() { @saved_shared_feat.set(true) }
   }
 }
 
@@ -33,12 +38,12 @@ fn announce(feat: Str) {
 
 data Row { key label: Text, how: Text, is_done: Bool }
 
-live rows = rows_for(@saved.value, @saved_points.value)
+live rows = rows_for(@saved.value, @saved_points.value.has_feat() or @saved_shared_feat.value)
 
-fn rows_for(records: Records, points: BestPoints) -> List<Row> {
+fn rows_for(records: Records, has_salt_to_pepper: Bool) -> List<Row> {
   feats = Feat.all.map(it => Row { label: it.label, how: it.how, is_done: records.feats.has(it) })
   how = "Score {salt_to_pepper_points} points in a game of Pepper."
-  feats + [Row { label: salt_to_pepper, how, is_done: points.has_feat() }]
+  feats + [Row { label: salt_to_pepper, how, is_done: has_salt_to_pepper }]
 }
 
 pub view ChalkboardButton(on.open) {

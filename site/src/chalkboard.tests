@@ -193,7 +193,7 @@ test "following the beat to 48 points chalks up Salt to pepper, and counts for t
   expect tab.texts(css(".done-count")) == ["2/7"]
   tap_to_the_beat(tab, () => points_on(tab) == 48)
   expect tab.count(css(".toast"), showing: "Chalked up: salt to pepper") == 1
-  expect tab.texts(css(".call")) == ["Chili"]
+  expect tab.texts(css(".call")) == ["Chili"] and tab.stored(:local, "salt_to_pepper") is none
 
   // The page from before Pepper can still read all of its records, and has no others to overwrite.
   expect tab.stored(:local, "records")
@@ -202,6 +202,25 @@ test "following the beat to 48 points chalks up Salt to pepper, and counts for t
   tab.click("Chalkboard")
   expect tab.texts(css(".done strong")) == ["A smooth arch", "The whole rhyme", "Salt to pepper"]
   expect tab.has_text(css("dialog"), "In Pepper the pace is called")
+}
+
+test "48 points with both ropes together chalk up Salt to pepper once, and each rope's share" {
+  set_time_limit(600s)
+  tab = open_page()
+  tab.click("Pepper")
+  tap_to_the_beat(tab, () => points_on(tab) == 40)
+  tab.press_in("Light cord", "enter")
+  wait(3s)
+  expect points_on(tab) == 40 and best_points_on(tab) == ["Best: 0"]
+  tap_to_the_beat(tab, () => points_on(tab) == 47)
+  expect tab.texts(css(".done-count")) == ["2/7"]
+  tap_to_the_beat(tab, () => points_on(tab) == 48)
+  wait(250ms)
+  expect tab.count(css(".toast"), showing: "Chalked up: salt to pepper") == 1
+  tab.reload()
+  tab.click("Chalkboard")
+  expect tab.texts(css(".done strong")) == ["A smooth arch", "The whole rhyme", "Salt to pepper"]
+  expect tab.stored(:local, "points") == `{"heavy":40,"light":8}`
 }
 
 test "a demonstration of Pepper saves nothing, and taking the ropes starts again at Salt" {

@@ -120,7 +120,7 @@ pub fn Records.add(edit self, showing: Showing) {
 pub data BestPoints { heavy: Int = 0, light: Int = 0 }
 pub BestPoints is Json
 
-// So the seventh feat isn't saved at all, and follows from the points.
+// So the seventh feat isn't among the Feats. With one rope, it follows from the points.
 pub const salt_to_pepper = "Salt to pepper"
 pub const salt_to_pepper_points = 48
 
@@ -135,6 +135,8 @@ pub fn BestPoints.has_feat(self) -> Bool {
 }
 
 pub fn BestPoints.gains_feat(self, showing: Showing) -> Bool {
+  claim result == (showing.points >= 48 and not @has_feat())
+
   showing.points >= salt_to_pepper_points and not @has_feat()
 }
 
