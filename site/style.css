@@ -280,6 +280,17 @@ h1 span {
   .demo { flex: 1 }
 }
 
+/* On a wide screen a toast tucks in under the count, between the call and the partner's head. */
+@media (min-width: 54.01rem) {
+  .toasts { --toasts-inset: calc(2rem + clamp(2.5rem, 5vw, 4rem)) 1rem auto auto }
+
+  .toast {
+    width: fit-content;
+    margin-left: auto;
+    padding-inline: 0.75rem;
+  }
+}
+
 /* These make room for Pepper's call, where caller.css puts it. */
 @media (max-width: 44rem) and (min-height: 46.01rem) {
   .playing-pepper .toasts { --toasts-inset: 11rem 1rem auto auto }
@@ -343,6 +354,20 @@ h1 span {
 
   .choices .segmented button { min-height: 1.6rem }
   .demo { min-width: 7.6rem }
+}
+
+/* On a small one the buttons go in two rows, which leaves the gauge room for its readings. */
+@media (max-height: 30rem) and (max-width: 41rem) {
+  .actions {
+    display: grid;
+    flex: none;
+    grid-template-columns: 1fr auto;
+    gap: 0.2rem;
+    margin-block: -0.15rem -0.85rem;
+  }
+
+  .actions button { min-height: 1.85rem }
+  .demo { grid-column: span 2 }
 }
 
 @media (hover: none) {

@@ -6,6 +6,7 @@
 
 .reading {
   display: flex;
+  gap: 0.5rem;
   justify-content: space-between;
   align-items: baseline;
   margin: 0 0 0.4rem;
@@ -13,9 +14,11 @@
 }
 
 .tempo {
+  overflow: hidden;
   color: var(--soft-chalk);
   font-size: 0.875em;
   font-variant-numeric: tabular-nums;
+  text-overflow: ellipsis;
 }
 
 .track {
@@ -40,20 +43,21 @@
 .double { background: #8fb4ff; color: #101f45 }
 .triple { background: #ff7ba3; color: #450a1e; border-radius: 0 0.75rem 0.75rem 0 }
 
-/* This lies across the track, and its label hangs below it. */
+/* This grips the track's lower edge, clear of the zones' words, and its label hangs below it. */
 .scoring {
   position: absolute;
-  inset-block: -0.2rem;
+  bottom: -0.2rem;
   display: flex;
   justify-content: center;
-  border-block: 0.2rem solid var(--amber);
-  background: rgb(255 176 46 / 0.4);
+  height: 0.4rem;
+  background: var(--amber);
+  box-shadow: 0 0 0 1px var(--night);
   transition: left 0.3s;
 }
 
 .scoring span {
   position: absolute;
-  top: calc(100% + 0.15rem);
+  top: 100%;
   color: var(--amber);
   font-size: 0.7rem;
   font-weight: 600;
@@ -64,7 +68,7 @@
   position: absolute;
   top: -0.3rem;
   width: 0.9rem;
-  height: 0.7rem;
+  height: 0.55rem;
   margin-left: -0.45rem;
   background: white;
   clip-path: polygon(0 0, 100% 0, 50% 100%);

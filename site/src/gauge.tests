@@ -1,5 +1,6 @@
-import test_tabs { BrowserTab, becomes_true, css, wait }
+import test_tabs { BoundingBox, BrowserTab, becomes_true, css, wait }
 import ./playing { count_on, open_page }
+import ./rules/pepper { Call }
 
 with test_tabs
 
@@ -57,4 +58,34 @@ test "in Pepper the gauge marks the paces that score, and has no dot to drag" {
   wait(3s)
   expect paces_that_score(tab) == [102.0, 118.0]
   expect tab.texts(css(".tempo")) == ["1.1 turns a second"]
+}
+
+// The words are at most 12 pixels high, so this band along the zone's middle has all of them.
+fn band_of_words(zone: BoundingBox) -> BoundingBox {
+  BoundingBox { ..zone, y: zone.y + zone.height / 2.0 - 7.0, height: 14.0 }
+}
+
+test "at every call the gauge's words can all be read, and the paces that score are marked" {
+  set_time_limit(600s)
+  (rope, call_count) = each(("Heavy rope", 4), ("Light cord", 6))
+  tab = open_page()
+  tab.click("Pepper")
+  tab.click(rope)
+  for call in Call.all[..call_count] {
+    expect becomes_true(20s, () => tab.texts(css(".call")) == [call.label])
+    for (width, height) in [(1440, 860), (390, 800), (568, 320), (900, 600)] {
+      tab.resize(width, height)
+      words = band_of_words(tab.bounding_box(css(".zone.arch")))
+      marks = tab.bounding_boxes(css(".scoring, .scoring span, .needle"))
+      expect marks.size == 3 and marks.all(mark => mark.height > 5.0 and not mark.overlaps(words))
+      expect paces_that_score(tab) == [F64(call.pace - 8), F64(call.pace + 8)]
+      expect not tab.overflows_horizontally(css(".zone.arch, .reading, .tempo"))
+
+      (shape, tempo) = (tab.bounding_box(css(".shape")), tab.bounding_box(css(".tempo")))
+      expect shape.x + shape.width + 6.0 < tempo.x
+      for button in tab.bounding_boxes(css(".bar button")) {
+        expect not button.overlaps(shape) and not button.overlaps(tempo)
+      }
+    }
+  }
 }

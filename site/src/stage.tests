@@ -151,6 +151,17 @@ test "a toast doesn't cover the call" {
   }
 }
 
+test "at 900 by 600, a toast covers no child, and neither the count nor the call" {
+  set_time_limit(120s)
+  tab = open_page()
+  tab.click(each("Rhyme", "Pepper"))
+  tap_keys(tab, 556ms, 9)
+  expect tab.count(css(".toast"), showing: "Chalked up: a smooth arch") == 1
+  (camera, toast) = (camera_of(tab), tab.bounding_box(css(".toast")))
+  expect not places_for_feet().any(foot => box_above(camera, foot).overlaps(toast))
+  expect not tab.bounding_boxes(css(".caller, .rhyme, .score")).any(box => box.overlaps(toast))
+}
+
 // Whether the tag, which is the only thing of its color, is within a step of the red-capped turner.
 fn is_player_tagged(tab: BrowserTab) -> Bool {
   foot = camera_of(tab).project(cast.player(Game(:heavy, false).yard).feet[1])
@@ -177,10 +188,10 @@ test "circles that pass under a toast go on turning the ropes" {
   set_time_limit(300s)
   tab = open_page()
   tab.click("Take the ropes")
-  circle(tab, 1.0, 5, y: 200.0)
+  circle(tab, 1.0, 5, y: 160.0)
   toast = tab.bounding_box(css(".toast"))
-  expect toast.x < 700.0 and toast.y < 150.0 < toast.y + toast.height
-  circle(tab, 1.0, 2, y: 200.0)
+  expect toast.x < 700.0 and toast.y < 110.0 < toast.y + toast.height
+  circle(tab, 1.0, 2, y: 160.0)
   expect count_on(tab) > 3 and tab.texts(css(".shape")) == ["Smooth arch"]
 }
 
