@@ -101,6 +101,45 @@ pub type Game {
   claim @pepper.points <= @yard.skipping.tally.count
   claim (every points in @scores { points <= @best_points }) and @scores.has(@best_points)
 
+  // The ropes never change while she's between them, and the change itself moves neither the count
+  // nor the points.
+  claim every step in 1..@history.size {
+    (before, now) = (@history[step - 1], @history[step])
+    if not now.is_made_of(before.material()) {
+      before.skipping.jumper.across.abs() == 1850
+        and now.skipping.jumper.across == before.skipping.jumper.across
+        and now.skipping.tally.count == before.skipping.tally.count
+        and @scores[step] == @scores[step - 1]
+    }
+  }
+
+  // Each jump and each point goes to the share of the rope that was in hand.
+  claim @count_shares.past.size == @history.size and @point_shares.past.size == @history.size
+  claim @count_shares.total() == @yard.skipping.tally.count
+  claim @point_shares.total() == @pepper.points
+  claim every step in 1..@history.size {
+    (was, now) = (@history[step - 1].skipping.tally.count, @history[step].skipping.tally.count)
+    @count_shares.past[step].follows(@count_shares.past[step - 1], now, now - was, @kinds[step])
+  }
+  claim every step in 1..@history.size {
+    (was, now) = (@scores[step - 1], @scores[step])
+    @point_shares.past[step].follows(@point_shares.past[step - 1], now, now - was, @kinds[step])
+  }
+
+  // A game that keeps to one rope gives it all of the credit, and the other none.
+  claim if not @kinds.has(:light) {
+    (counts, points) = (@count_shares.best, @point_shares.best)
+    counts.heavy == @best_count
+      and points.heavy == @best_points
+      and counts.light == points.light == 0
+  }
+  claim if not @kinds.has(:heavy) {
+    (counts, points) = (@count_shares.best, @point_shares.best)
+    counts.light == @best_count
+      and points.light == @best_points
+      and counts.heavy == points.heavy == 0
+  }
+
   // `shape_age` is the number of steps since the ropes last changed shape.
   claim 0 <= @shape_age < @history.size
   claim every tick in @history.size - 1 - @shape_age..@history.size {
@@ -140,6 +179,8 @@ pub fn Game.count(self) -> Int { @yard.skipping.tally.count }
 
 fn Game.is_waiting(self) -> Bool { @yard.skipping.jumper.doing == :waiting }
 
+spec fn Game.is_change_overdue(self) -> Bool { @is_waiting() and @chosen_rope != @rope_kind }
+
 // The ropes have been in this shape for the last 2.5 seconds without a break, or 0.8 for a tangle.
 pub spec fn Game.has_held(self, shape: Shape) -> Bool {
   start = @history.size - 1 - (if shape == :tangle { 96 } else { 300 })
@@ -158,6 +199,16 @@ pub fn Game.held_shape(self) -> Shape? {
 
 // The ropes change at once if she's waiting. Otherwise the hand stops, so that she comes out.
 pub fn Game.choose_rope(edit self, edit controls: Controls, kind: RopeKind) {
+  claim @chosen_rope == kind and @count() == old @count() and @pepper.points == old @pepper.points
+  claim @count_shares.best == old @count_shares.best
+    and @point_shares.best == old @point_shares.best
+  claim if kind == old @chosen_rope {
+    identical(self, old self) and identical(controls, old controls)
+  } else {
+    @rope_kind == if old @is_waiting() { kind } else { old @rope_kind }
+      and (old @is_waiting() or @is_stop_due)
+  }
+
   if kind == @chosen_rope { return }
   @chosen_rope = kind
   if not @is_waiting() {
@@ -169,6 +220,8 @@ pub fn Game.choose_rope(edit self, edit controls: Controls, kind: RopeKind) {
 }
 
 fn Game.change_ropes_if_due(edit self) {
+  claim @rope_kind == if old @is_waiting() { old @chosen_rope } else { old @rope_kind }
+
   if @chosen_rope == @rope_kind or not @is_waiting() { return }
   shape_before = @yard.shape()
   @rope_kind = @chosen_rope
@@ -191,10 +244,23 @@ pub fn Game.advance(
   demo_tempo: F64,
   seconds: F64,
 ) -> List<Cue> {
+  // Only the player chooses the ropes, and a change never waits once she's back in her place.
+  claim @chosen_rope == old @chosen_rope
+  claim every step in old @kinds.size..@kinds.size {
+    @kinds[step] == @chosen_rope or @kinds[step] == old @rope_kind
+  }
+
+  claim if not old @is_change_overdue() { not @is_change_overdue() }
+
   var cues = List<Cue>()
   controls.circling.begin_frame(seconds)
   @unspent_seconds += seconds.clamp(0.0, longest_frame)
   while @unspent_seconds >= tick_seconds {
+    invariant @rope_kind == @chosen_rope or @rope_kind == old @rope_kind
+    invariant every step in old @kinds.size..@kinds.size {
+      @kinds[step] == @chosen_rope or @kinds[step] == old @rope_kind
+    }
+
     @unspent_seconds -= tick_seconds
     var aim = controls.next_aim(if @is_demo { demo_tempo } else { none }, tick_seconds)
 

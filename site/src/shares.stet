@@ -31,6 +31,7 @@ pub type Shares {
 
   // A rope's best is the most that its own share has been.
   claim every shares in @past { shares.heavy <= @best.heavy and shares.light <= @best.light }
+  claim @now.heavy <= @best.heavy and @now.light <= @best.light
   claim any shares in @past { shares.heavy == @best.heavy }
   claim any shares in @past { shares.light == @best.light }
 
@@ -40,9 +41,11 @@ pub fn Shares.total(self) -> Int { @now.heavy + @now.light }
 
 // Call this at each step of a game, with a total that only ever falls to zero.
 pub fn Shares.follow(edit self, total: Int, in_hand: RopeKind) {
-  require total == 0 or total >= @total()
+  proved require total == 0 or total >= @total()
   claim @total() == total and @now.follows(old @now, total, total - old @total(), in_hand)
   claim @past == old @past + [@now]
+  claim @best.heavy == max(old @best.heavy, @now.heavy)
+  claim @best.light == max(old @best.light, @now.light)
 
   @now = match in_hand {
     _ if total == 0 => ByRope {}
