@@ -220,3 +220,21 @@ test "a slip on the button, and back, costs heavy rope's best nothing and earns 
   while session.count() < 20 { session.circle(1.0) }
   expect session.game.count_shares.best == ByRope { heavy: 20, light: 0 }
 }
+
+test "one change of ropes isn't a tangle when the turning starts again, however soon" {
+  set_time_limit(300s)
+  (kind, tempo) = (each(RopeKind.all), each(0.8, -1.0, 1.4))
+  var session = Session(kind, :rhyme)
+  while session.count() < 10 { session.circle(tempo) }
+  session.choose(other_than(kind))
+  for _ in 0..16 {
+    var resumed = copy session
+    for _ in 0..60 * 7 {
+      resumed.circle(tempo)
+      expect resumed.game.yard.shape() != :tangle
+    }
+
+    expect resumed.game.rope_kind == other_than(kind)
+    session.wait(7)
+  }
+}
