@@ -40,6 +40,7 @@ hers, or a rope bouncing off her between two ticks.
 
 It's proved that every game starts from zero with her waiting, and that from then on only these
 rules move her or the count. They run once for each tick of the yard, on the ropes as they then are.
+A change of ropes comes between two ticks, and moves neither.
 
 **She enters only after predicting a clear gap from the ropes' recent turns.** It's proved that she
 has no other way in, and that she follows the very path that she checked, a tick at a time, until
@@ -152,15 +153,24 @@ again calls that off, though she still hops out. The button shows your choice, a
 page goes by the ropes in your hands. The new ropes start slack, and she watches them afresh. The
 call is the one for your points with the new rope, and the beat eases up to it or drops at once.
 
-**The records are earned.** It's proved that a game's best is the highest count that it reached.
-Adding a game to the records raises that rope's best to it, and never lowers a best, loses a feat or
-credits the other rope. It adds a feat just when that game has reached 24 or 100 jumps, or has kept
-the shape for the last 2.5 seconds, or 0.8 for a tangle. A demonstration has nothing to add. The
-compiler checks that only chalking up a game can save the records.
+It's proved that they change only while she's waiting in her place, only to the rope that you chose,
+and as soon as both hold. It's also proved that the change leaves her, the count, the points and the
+bests as they were, that she remembers nothing of the old ropes, and that later jumps are judged by
+the new rope's calls. Choosing the rope that's already chosen is proved to do nothing to a game.
+That a choice stops your hand and sends her out, the beat, and what the page shows are only tested.
 
-Pepper's jumps and shapes count toward those too. It's proved that a game's best points are the most
-that it reached, and that adding it raises that rope's best points to them, and never lowers them or
-credits the other rope. "Salt to pepper" is done just when either rope's best points are 48 or more.
+**The records are earned.** It's proved that each jump goes to the share of the rope that's in your
+hands, and that a touch clears both shares. Adding a game to the records raises each rope's best to
+the most that its own share has been, and never lowers a best or loses a feat. In a game with one
+rope, that's the highest count that it reached, and the other rope gets nothing. A feat is added
+just when the game's whole count has reached 24 or 100, or it has kept the shape for the last 2.5
+seconds, or 0.8 for a tangle. A demonstration has nothing to add. The compiler checks that only
+chalking up a game can save the records.
+
+Pepper's jumps and shapes count toward those too. It's proved that the points are shared between the
+ropes in the same way, and that adding a game raises each rope's best points to the most that its
+share has been, and never lowers them. "Salt to pepper" is for 48 points in one game. It's proved to
+follow from either rope's best points being 48 or more. Earning it with both ropes is only tested.
 
 ### Where the proofs stop
 
@@ -179,7 +189,8 @@ panics. No rule relies on a check at run time. These are only tested:
   way she leaves, and walking off after a trip.
 - That the page chalks up the game that's being played and saves it, even from two tabs at once.
 - The pointer, fingers and keys, and what the page shows, including that the hint covers nobody,
-  and that the call covers nobody in 16 sizes of window.
+  that the call covers nobody in 16 sizes of window, that the gauge can be read at every call in
+  four, and that a toast covers nobody at 900 by 600. In a short window, a toast can cover a child.
 
 The tests check when each sound is due, and that playing them breaks nothing. Nobody has listened to
 them, and the feel was tuned with simulated hands.
@@ -191,9 +202,11 @@ them, and the feel was tuned with simulated hands.
 - "Faster" or "Slower" stays until the next jump or a touch, and for 1.5 seconds at most.
 - In Pepper the rhyme's tune isn't sung, so that the beat can be heard. The mark goes clockwise, but
   you can circle either way. It still goes round if you've asked for less motion.
-- On a small, upright screen, the call takes the title's place.
+- On a small, upright screen, the call takes the title's place. In a window under 380 pixels high,
+  it may cover her speech bubble.
 - The best points are saved apart from the other records, so that a tab that's still running the
-  page from before Pepper can't lose either.
+  page from before Pepper can't lose either. So is "Salt to pepper", if it took both ropes.
+- Choosing a rope sends her out even if your hand goes straight on turning.
 - A rope has to slow a little below the pace at which it broke before its loops join up again.
 - Letting go of the mouse's button isn't a stop, and the chalkboard doesn't stop a demonstration.
 - The hint has a strip at the foot of the yard, and the camera keeps the children above it. While it
@@ -214,7 +227,7 @@ them, and the feel was tuned with simulated hands.
 | physics/ | The hand, the ropes and their collisions. yard.stet joins them to the rules |
 | controls/ | Turning a pointer or taps into a place for the hand |
 | picture/ | The camera and everything that's drawn |
-| game.stet, beat.stet, play.stet | One game, Pepper's beat, and the page's state |
+| game.stet, beat.stet, shares.stet, play.stet | One game, Pepper's beat, each rope's share, and the page's state |
 | app.stet, stage.stet, caller.stet, gauge.stet, chalkboard.stet | The views |
 
 The page uses Stet's look, icons, dialog, toasts and tooltips. It leaves out widgets/shortcuts, as
