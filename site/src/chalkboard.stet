@@ -82,8 +82,8 @@ view Chalkboard() {
     "at the called pace is a point. Hopping out keeps your points, and a touch loses them."
   </p>
   <p>
-    "You can change ropes and carry on: your count and points stay, and the ropes change once she's "
-    "out. Each rope's bests take only the jumps that were made with it."
+    "You can change ropes and carry on with your count and points. Each rope's bests take only its "
+    "own jumps."
   </p>
   <ul>
     for feat in @rows {
