@@ -39,8 +39,8 @@ hair, her outstretched arms and a running foot are outside her box. A touch is a
 hers, or a rope bouncing off her between two ticks.
 
 It's proved that every game starts from zero with her waiting, and that from then on only these
-rules move her or the count. They run once for each tick of the yard, on the ropes as they then are.
-A change of ropes comes between two ticks, and moves neither.
+rules move her or the count. Each proof is about one game. What the proofs all leave out is under
+[Where the proofs stop](#where-the-proofs-stop).
 
 **She enters only after predicting a clear gap from the ropes' recent turns.** It's proved that she
 has no other way in, and that she follows the very path that she checked, a tick at a time, until
@@ -55,11 +55,12 @@ she lands in the middle or is touched. A gap is clear when all of these hold:
   first step until she lands, even when it's two ticks early or late.
 - On that prediction, one of the ropes passes under her leap.
 
-It's proved that she predicts from where each rope's box really was, in order, and from its real
-last three turns. A turn ends when the box crosses the line between the turners below 33 cm, unless
-it's bouncing back within a sixth of a second. It's also proved that, once she has rested, she takes
-the first clear gap unless she's touched, your hand is stopped or your pace calls for a second loop.
-A prediction can be wrong, since you can change your mind.
+It's proved that she predicts from what the ropes' boxes really did. It's also proved that, once she
+has rested, she takes the first clear gap, unless she's touched, your hand is stopped or your pace
+calls for a second loop. A prediction can still be wrong, since you can change your mind.
+
+A turn ends when a rope sweeps the ground, which means that its box crosses the line between the
+turners below 33 cm. Bouncing back within a sixth of a second isn't another turn.
 
 **A jump counts once when a rope passes completely under both feet.** It's proved that the count
 goes up by one just when a rope goes from one side of her to the other, beneath her all the way, in
@@ -70,12 +71,16 @@ earns two.
 touch, that nothing else in a game lowers it, and that nothing else trips her.
 
 **She hops out when it goes wrong.** It's proved that, while she's jumping, she starts to leave just
-when a rope's turns differ by more than 26%, leave her range or are overdue, when the rope is over
-98 cm from where she expected it, when your pace calls for a second loop, or when your hand has
-stopped since she started in, even if it has moved again. Unless she's touched, she's then back in
-her place within 1.6 seconds, with her count. It's also proved that the turners are set for one loop
-whenever she's in, so a hurried arch waits for her. That the ropes then keep to one arch is only
-tested.
+when one of these happens:
+
+- A rope's turns differ by more than 26%, are too slow or too fast for her, or are overdue.
+- A rope is over 98 cm from where she expected it.
+- Your pace calls for a second loop.
+- Your hand has stopped since she started in, even if it has moved again.
+
+Unless she's touched, she's then back in her place within 1.6 seconds, with her count. It's also
+proved that the turners swing for just one loop while she's in, however you hurry. That the ropes
+then keep to one arch is only tested.
 
 **The turners carry the swing only while your hand is stopped and she's between the ropes.** They
 repeat your last steady turn until she's out or caught, and then let the ropes drop. Your hand has
@@ -86,14 +91,14 @@ stopped:
 - when you choose the other rope, unless she's waiting
 - when the pointer is **at rest: within 1.5 pixels of one spot for 60 ms,** and at least two frames
 
-It's proved that at every other tick the hand that's drawn makes for where you aim it. It's also
-proved that a stopped hand never brings her in, and that she's out or caught within 2.8 seconds of
-it, so resting can't run up a count. The rules above hold on a carried swing as on any other.
-Telling that your hand has stopped, and the swing that they carry, are only tested.
+Once the page has taken your hand to be stopped, it's proved that she doesn't run in, and that if
+she's in already, she's out or caught within 2.8 seconds. So resting can't run up a count. It's also
+proved that the turners never carry the swing unless the page has taken your hand to be stopped and
+she's in. Her jumps and touches count as usual while they do. How well they carry it is only tested.
 
 She isn't sure to get out untouched, and that part is only tested. This is what you can count on,
 with either rope, when she's jumping at one turn a second and you change the pace of a mouse. Each
-row is tried at 60 moments of a turn. From other paces it can go worse.
+row is tried at 60 moments of a turn, circling clockwise. From other paces it can go worse.
 
 | If you | She |
 |-|-|
@@ -108,9 +113,9 @@ row is tried at 60 moments of a turn. From other paces it can go worse.
 | break off and head straight for the bar, taking 0.4 seconds | is caught at least half the time |
 | reverse at once | is usually caught |
 
-Heading for the bar is a ragged hand, and no stop until the mouse has left the yard. It catches her
-about one time in four if it takes 0.2 seconds, and about four in five if it takes 0.8. To leave
-safely, stop first.
+Heading for the bar of buttons spoils the swing, and isn't a stop until the mouse has left the yard.
+It catches her about one time in four if it takes 0.2 seconds, and about four in five if it takes
+0.8. To leave safely, or to change ropes, stop first.
 
 The rows for stopping dead and within a fifth of a second are also tried at 0.7 and 1.5 turns a
 second, and hold there too. When the taps end, over beats in that range, she gets out at least 19
@@ -134,12 +139,15 @@ The points set the call.
 | 48, light cord only | Chili | 1.7 |
 | 60, light cord only | Red hot | 1.9 |
 
-It's proved that the points start from zero, and go up by one just when a jump is counted, your hand
-isn't stopped, and the latest turn of the rope that she jumped was within 0.08 turns a second of the
-call from before that jump. A touch sets them to zero, and nothing else lowers them, so hopping out
-keeps the points and the call. They never exceed the count, and Rhyme has none. It's also proved
-that any other jump gets "Faster" if it was too slow and "Slower" if it was too fast, and that a
-jump with your hand stopped gets neither. The rules above hold in Pepper too.
+All of the rules above hold in Pepper too, and these are proved:
+
+- The points start from zero and never exceed the count. Rhyme has none.
+- A counted jump scores one point just when your hand isn't stopped, and the latest turn of the rope
+  that she jumped was within 0.08 turns a second of the call. That's the call from before the jump.
+- Any other jump gets "Faster" if it was too slow, and "Slower" if it was too fast. A jump with your
+  hand stopped gets neither.
+- A touch sets the points to zero, and nothing else lowers them. So hopping out keeps the points and
+  the call.
 
 **The beat** is a mark that goes round, and pulses twice a turn. It eases up to a new call over two
 seconds, and drops at once after a touch. A hand that follows it exactly, by circles or taps, takes
@@ -153,30 +161,33 @@ again calls that off, though she still hops out. The button shows your choice, a
 page goes by the ropes in your hands. The new ropes start slack, and she watches them afresh. The
 call is the one for your points with the new rope, and the beat eases up to it or drops at once.
 
-It's proved that they change only while she's waiting in her place, only to the rope that you chose,
-and as soon as both hold. It's also proved that the change leaves her, the count, the points and the
-bests as they were, that she remembers nothing of the old ropes, and that later jumps are judged by
-the new rope's calls. Choosing the rope that's already chosen is proved to do nothing to a game.
-That a choice stops your hand and sends her out, the beat, and what the page shows are only tested.
+It's proved that they change only to the rope that you chose, and as soon as she's waiting in her
+place, never before. The change leaves her, the count, the points and the bests as they were. She
+remembers nothing of the old ropes, and later jumps are judged by the new rope's calls. It's only
+tested that the button carries your game on and doesn't start another, that it stops your hand and
+sends her out, and that the beat follows.
 
-**The records are earned.** It's proved that each jump goes to the share of the rope that's in your
-hands, and that a touch clears both shares. Adding a game to the records raises each rope's best to
-the most that its own share has been, and never lowers a best or loses a feat. In a game with one
-rope, that's the highest count that it reached, and the other rope gets nothing. A feat is added
-just when the game's whole count has reached 24 or 100, or it has kept the shape for the last 2.5
-seconds, or 0.8 for a tangle. A demonstration has nothing to add. The compiler checks that only
-chalking up a game can save the records.
+**The records are earned.** Both games count toward them, and a demonstration never does. It's
+proved that:
 
-Pepper's jumps and shapes count toward those too. It's proved that the points are shared between the
-ropes in the same way, and that adding a game raises each rope's best points to the most that its
-share has been, and never lowers them. "Salt to pepper" is for 48 points in one game. It's proved to
-follow from either rope's best points being 48 or more. Earning it with both ropes is only tested.
+- Each jump and each point goes to the rope that's in your hands. A touch takes both ropes' shares
+  back to zero.
+- A rope's best count and best points rise only to the most that its own share of a game has been.
+  If you never change ropes, that's the game's highest count and points.
+- The feats for 24 and 100 jumps go by the whole count. A shape's feat takes 2.5 seconds in that
+  shape, or 0.8 for a tangle. Each is added just when it's earned.
+- Adding a game to the records never lowers a best or loses a feat.
+
+The compiler checks that only chalking up a game can save the records.
+
+"Salt to pepper" is for 48 points in one game. It's proved that you have it once either rope's best
+points are 48 or more. Earning it with both ropes together is only tested.
 
 ### Where the proofs stop
 
-They start at the ropes' boxes, the bounces that the physics reports and the names that it gives to
-shapes. They end at the game and at what's added to the records, and they don't cover a call that
-panics. No rule relies on a check at run time. These are only tested:
+The proofs take the physics at its word: where the ropes' boxes are, when a rope has bounced off
+her, and what shape the ropes are in. They say nothing about the page around the game, or about a
+call that panics. No rule relies on a check at run time. These are only tested:
 
 - That the boxes match the ropes and the drawing. One test ignores the boxes, and checks the count
   against the ropes themselves under an unsteady hand. Another checks that no rope goes through her
@@ -187,10 +198,14 @@ panics. No rule relies on a check at run time. These are only tested:
   in. A tiny or a tall oval may never bring her in, and a tall, slow one can still trip her, rarely.
 - When she takes off once she's in, measuring how far a rope is from where she expected it, which
   way she leaves, and walking off after a trip.
+- That the hand in the yard follows your pointer or taps, and telling when you have stopped.
+- That the game keeps time with the clock. The seconds in the proofs are the game's own, of 120
+  ticks each.
+- Which buttons start a new game, and so take the count and the points back to zero.
 - That the page chalks up the game that's being played and saves it, even from two tabs at once.
-- The pointer, fingers and keys, and what the page shows, including that the hint covers nobody,
-  that the call covers nobody in 16 sizes of window, that the gauge can be read at every call in
-  four, and that a toast covers nobody at 900 by 600. In a short window, a toast can cover a child.
+- What the page shows. The hint covers nobody, the call covers nobody in 16 sizes of window, the
+  gauge can be read at every call in four sizes, and a toast covers nobody at 900 by 600. In a short
+  window, a toast can cover a child.
 
 The tests check when each sound is due, and that playing them breaks nothing. Nobody has listened to
 them, and the feel was tuned with simulated hands.
