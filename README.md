@@ -23,14 +23,6 @@ It's written in Stet, whose pages are experimental. It has only been tried in Ch
     stet prove --thorough               # proves the claims
     stet test --thorough --scripts      # runs the tests, many of them in Chromium
 
-## An open question
-
-**Whose best is a count that was made with both ropes?** The ticket on changing ropes doesn't say,
-and a best has always had to be reached with that very rope. So each rope's best takes only its own
-share. After 50 jumps with heavy rope and 10 more with light cord, the count is 60, and the bests are
-50 and 10. Points go the same way. The count can therefore be above "Your best". The feats name no
-rope, so they go by the whole count and the whole points.
-
 ## The rules
 
 The rules look along the ropes at each tick, 120 times a second. They see the jumper as a box from
@@ -166,6 +158,10 @@ place, never before. The change leaves her, the count, the points and the bests 
 remembers nothing of the old ropes, and later jumps are judged by the new rope's calls. It's only
 tested that the button carries your game on and doesn't start another, that it stops your hand and
 sends her out, and that the beat follows.
+
+**Each rope's bests take only its own share, and the feats go by the whole count and points.** After
+50 jumps with heavy rope and 10 more with light cord, the count is 60, and the bests are 50 and 10.
+Points go the same way. The count can therefore be above "Your best".
 
 **The records are earned.** Both games count toward them, and a demonstration never does. It's
 proved that:
