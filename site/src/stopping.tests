@@ -1,77 +1,7 @@
 // What happens when the player stops turning, from the controls through to the count.
-import math { tau }
-import ./controls/controls { Controls }
-import ./game { Game }
-import ./physics/shape { Shape }
 import ./physics/vector { Vec2 }
-import ./remark { Remark }
 import ./rope_kind { RopeKind }
-import ./rules/jumper { Doing }
-
-// A game that's played by hand, with all that she has said in it and the gauge has read.
-data Session {
-  game: Game,
-  controls: Controls = Controls(),
-  frame_rate: F64 = 60.0,
-
-  // Half the width and height of the pointer's path, in pixels, and how far round it has got.
-  radii: Vec2 = Vec2 { x: 70.0, y: 70.0 },
-  turns: F64 = 0.0,
-  remarks: Set<Remark> = Set(),
-  shapes: Set<Shape> = Set(),
-}
-
-fn Session.new(kind: RopeKind) -> Session { Session { game: Game(kind, false) } }
-
-fn Session.doing(self) -> Doing { @game.yard.skipping.jumper.doing }
-fn Session.frames_in(self, seconds: F64) -> Int { (seconds * @frame_rate).round().to_int_clamped() }
-
-// The chalkboard goes by the gauge, so this covers it too.
-fn Session.has_named_a_tangle(self) -> Bool { @shapes.has(:tangle) or @remarks.has(:tangled) }
-
-fn Session.frame(edit self) {
-  _ = @game.advance(edit @controls, 0.0, 1.0 / @frame_rate)
-  @remarks.add(@game.effects.remark)
-  @shapes.add(@game.yard.shape())
-}
-
-fn Session.wait(edit self, seconds: F64) {
-  for _ in 0..@frames_in(seconds) { @frame() }
-}
-
-// One frame of circling. A mouse reports whole pixels.
-fn Session.move(edit self, tempo: F64) {
-  @turns += tempo / @frame_rate
-  (x, y) = (@radii.x * (tau * @turns).cos(), @radii.y * (tau * @turns).sin())
-  @controls.circling.move_to(Vec2 { x: x.round(), y: y.round() })
-  @frame()
-}
-
-fn Session.circle(edit self, tempo: F64, seconds: F64) {
-  for _ in 0..@frames_in(seconds) { @move(tempo) }
-}
-
-fn Session.wind_down(edit self, tempo: F64, seconds: F64) {
-  frames = @frames_in(seconds)
-  for frame in 0..frames { @move(tempo * (1.0 - (F64(frame) + 0.5) / F64(frames))) }
-}
-
-fn Session.head_for(edit self, point: Vec2, seconds: F64) {
-  frames = @frames_in(seconds)
-  step = (point - @controls.circling.pointer) / F64(frames)
-  for _ in 0..frames {
-    @controls.circling.move_to(@controls.circling.pointer + step)
-    @frame()
-  }
-}
-
-// This ends on the last tap.
-fn Session.tap(edit self, times: Int, seconds_apart: F64) {
-  for i in 0..times {
-    if i > 0 { @wait(seconds_apart) }
-    @controls.tapping.tap()
-  }
-}
+import ./session { Session }
 
 test "she gets out with her count when the taps end, and adds to it when they begin again" {
   var session = Session(:heavy)
