@@ -1,4 +1,9 @@
+import math { pi }
 import random
+import ../manner { Manner }
+import ../picture/cast
+import ../picture/piercing { is_rope_through_her }
+import ../rules/outline { Side }
 import ./material { heavy_rope, light_cord }
 import ./rope { hand_height, links }
 import ./turning { Player, scribble, ticks_in }
@@ -231,4 +236,53 @@ test "the turners let the ropes drop while she's caught, and then take them up a
 
   player.turn(1.0, 10.0)
   expect player.count() > 0
+}
+
+// A throw across the yard and upward, in half meters a second at the rope's middle.
+data Throw { across: i8, up: i8 }
+data Fling { first: Throw, second: Throw, ticks_after: u8 }
+
+fn throw(edit rope: Rope, how: Throw) {
+  velocity = Vec3 { y: F64(how.up), z: F64(how.across) } / 2.0
+  for i in 1..links {
+    rope.beads[i].velocity = velocity * (pi * F64(i) / F64(links)).sin()
+  }
+}
+
+// She has just hopped out to this side with a count, and has yet to turn round.
+fn back_in_her_place(material: Material, side: Side) -> (Yard, Manner) {
+  var player = Player(material), manner = Manner()
+
+  // The ropes come from each side in turn, and she leaves toward where the last came from.
+  while player.count() < (if side == :far { 2 } else { 3 }) { player.tick(1.5) }
+  for _ in 0..ticks_in(3.0) {
+    if not player.yard.skipping.jumper.doing.is_in_play() { break }
+    _ = player.yard.tick(Vec2 {}, is_stopped: true)
+    manner.follow(player.yard.skipping, tick_seconds)
+  }
+
+  expect player.yard.skipping.jumper.side == side and player.count() > 0
+  (player.yard, manner)
+}
+
+// A hand that throws a rope far enough is one in thousands, so this throws the ropes themselves,
+// and harder than any hand could.
+test "however the ropes are flung, none touches her as she waits, or is seen to go through her" (
+  flings: List<Fling>,
+  is_heavy: Bool,
+  side: Side,
+) {
+  set_time_limit(120s)
+  var (yard, manner) = back_in_her_place(if is_heavy { heavy_rope } else { light_cord }, side)
+  count = yard.skipping.tally.count
+  for fling in flings[..min(flings.size, 12)] {
+    throw(edit yard.first, fling.first)
+    throw(edit yard.second, fling.second)
+    for _ in 0..=Int(fling.ticks_after) % 60 {
+      _ = yard.tick(Vec2 {}, is_stopped: true)
+      manner.follow(yard.skipping, tick_seconds)
+      expect yard.skipping.jumper.doing == :waiting and yard.skipping.tally.count == count
+      expect not is_rope_through_her(yard, cast.jumper(yard, manner))
+    }
+  }
 }

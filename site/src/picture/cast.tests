@@ -1,9 +1,9 @@
 import random
 import ../physics/material { heavy_rope, light_cord }
-import ../physics/rope { thickness }
 import ../physics/turning { Player, ticks_in }
 import ../physics/yard { tick_seconds }
 import ../rhyme { rhyme_length }
+import ./piercing { is_rope_through, is_rope_through_her }
 
 test "the jumper is drawn where the rules have her, and the turners hold the ropes' ends" {
   var turning = Player(heavy_rope), manner = Manner()
@@ -22,18 +22,6 @@ test "the jumper is drawn where the rules have her, and the turners hold the rop
   expect turning.count() > rhyme_length
 }
 
-// Whether a rope passes through a ball, looking at points a centimeter or so apart along it.
-fn is_rope_through(yard: Yard, center: Vec3, radius: F64) -> Bool {
-  [yard.first, yard.second].any(rope => {
-    any link in 0..links {
-      (start, end) = (rope.beads[link].at, rope.beads[link + 1].at)
-      (start - center).length() < 0.4 and any step in 0..16 {
-        (start.toward(end, F64(step) / 16.0) - center).length() < radius + thickness / 2.0
-      }
-    }
-  })
-}
-
 test "a fast, heavy arch doesn't sweep through her hands as she waits" {
   var turning = Player(heavy_rope), manner = Manner()
   for _ in 0..ticks_in(5.0) {
@@ -43,13 +31,6 @@ test "a fast, heavy arch doesn't sweep through her hands as she waits" {
     expect not jumper(turning.yard, manner).hands
       .any(hand => is_rope_through(turning.yard, hand, 0.037))
   }
-}
-
-fn is_rope_through_her(yard: Yard, figure: Figure) -> Bool {
-  to_toe = figure.facing * 0.085 + Vec3 { y: 0.035 }
-  is_rope_through(yard, figure.head.at, figure.head.radius)
-    or figure.hands.any(hand => is_rope_through(yard, hand, 0.037))
-    or figure.feet.any(foot => is_rope_through(yard, foot + to_toe, 0.035))
 }
 
 // Her hands and a running foot reach outside her box, so this looks at her as she's drawn.
