@@ -62,6 +62,10 @@ earns two.
 **Any touch resets the count to zero.** It's proved that the count is zero at every tick with a
 touch, that nothing else in a game lowers it, and that nothing else trips her.
 
+**No rope reaches her while she waits in her place,** whatever your hand does. A whipped rope is
+stopped 5 cm short of her box, and she leans away from it, so it isn't drawn going through her
+either. That's only tested, with ropes that are flung harder than a hand can.
+
 **She hops out when it goes wrong.** It's proved that, while she's jumping, she starts to leave just
 when one of these happens:
 

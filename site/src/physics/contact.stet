@@ -1,4 +1,5 @@
 // Ropes bumping into each other, and into the jumper.
+import ../rules/moves { half_width, waiting_distance }
 import ../rules/outline { Outline }
 import ./rope { Rope, links }
 import ./vector { Vec3 }
@@ -15,6 +16,9 @@ const link_range = 3
 
 // The jumper stops a rope a little way inside her outline.
 const body_radius = 0.13
+
+// A rope stops 5 cm short of where she waits. Only one that's whipped and stretches gets that far.
+const widest_swing = F64(waiting_distance - half_width - 50) / 1000.0
 
 data Segment { start: Vec3, end: Vec3 }
 
@@ -75,6 +79,10 @@ fn separate(edit first: Rope, i: Int, edit second: Rope, j: Int) {
   move = (push - sliding * grip) / 2.0
   move_link(edit first, i, on_a, move)
   move_link(edit second, j, on_b, -move)
+}
+
+pub fn keep_short_of_waiting_places(edit rope: Rope) {
+  for edit bead in rope.beads { bead.at.z = bead.at.z.clamp(-widest_swing, widest_swing) }
 }
 
 // Returns true if the rope hit her.

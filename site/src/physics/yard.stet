@@ -1,5 +1,5 @@
 // Everything that moves in the yard: the player's hands, both ropes and the jumper.
-import ./contact { keep_out_of_jumper, keep_ropes_apart }
+import ./contact { keep_out_of_jumper, keep_ropes_apart, keep_short_of_waiting_places }
 import ./hand { Hand }
 import ./material { Loops, Material }
 import ../rules/memory { ticks_per_second }
@@ -161,6 +161,8 @@ fn Yard.step_ropes(edit self, aim: Vec2) -> List<Slap> {
 
 fn Yard.collide(edit self) {
   if @seconds_twisted < longest_twist { keep_ropes_apart(edit @first, edit @second) }
+  keep_short_of_waiting_places(edit @first)
+  keep_short_of_waiting_places(edit @second)
 
   // As she walks off she steps over the ropes, and doesn't drag them with her.
   if @skipping.jumper.doing is :walking_off(_) { return }

@@ -1,9 +1,10 @@
 // The three children, and the poses that the state of the yard puts them in.
 import ../manner { Manner }
-import ../physics/rope { hand_height, links, span }
+import ../physics/rope { Rope, hand_height, links, span }
 import ../physics/vector { Vec3 }
 import ../physics/yard { Yard }
 import ../rules/jumper { Doing }
+import ../rules/outline { Side }
 import ./figure { Figure, Outfit, left_of }
 import ./head { Head, Look, Mood }
 
@@ -93,7 +94,7 @@ pub fn jumper(yard: Yard, manner: Manner) -> Figure {
   soles = Vec3 { y: lift, z: F64(state.across) / 1000.0 }
   facing = Vec3 { x: manner.heading.cos(), z: manner.heading.sin() }
   hips = Vec3 { ..soles, y: 0.54 + lift / 2.0 - manner.crouch }
-  neck = hips + Vec3 { y: 0.36 } + facing * (manner.crouch * 0.5 + rocking(yard) * 0.05)
+  neck = hips + Vec3 { y: 0.36 } + facing * (manner.crouch * 0.5) + lean(yard) * 0.05
   step = facing * ((soles.z * 7.0).sin() * manner.stride)
   mood = mood_of(state.doing)
   hands = [
@@ -119,18 +120,26 @@ pub fn jumper(yard: Yard, manner: Manner) -> Figure {
   }
 }
 
-// While she waits, she rocks back as the ropes come at her, and forward as they swing away. This
+// While she waits, she rocks back as either rope comes at her, and forward as they swing away. This
 // goes from about -1 to 1.
 fn rocking(yard: Yard) -> F64 {
   state = yard.skipping.jumper
   if state.doing != :waiting { return 0.0 }
-  F64(-state.side.sign) * (yard.first.beads[links / 2].at.z - yard.first.lane)
+  min(swing_from(yard.first, state.side), swing_from(yard.second, state.side))
+}
+
+// How far the middle of a rope has swung away from this side.
+fn swing_from(rope: Rope, side: Side) -> F64 {
+  F64(-side.sign) * (rope.beads[links / 2].at.z - rope.lane)
+}
+
+// She rocks to and from the ropes, even before she has turned to face them.
+fn lean(yard: Yard) -> Vec3 {
+  Vec3 { z: F64(-yard.skipping.jumper.side.sign) * rocking(yard) }
 }
 
 // Where a hand is, from her neck.
 fn jumper_hand(yard: Yard, manner: Manner, facing: Vec3, outward: Vec3) -> Vec3 {
   hand = manner.hand
-  facing * (hand.x + rocking(yard) * 0.07)
-    + outward * hand.z
-    + Vec3 { y: hand.y + rocking(yard) * 0.07 }
+  facing * hand.x + lean(yard) * 0.07 + outward * hand.z + Vec3 { y: hand.y + rocking(yard) * 0.07 }
 }
