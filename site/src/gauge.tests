@@ -1,5 +1,6 @@
 import test_tabs { BoundingBox, BrowserTab, becomes_true, css, wait }
-import ./playing { count_on, open_page }
+import ./physics/vector { Vec2 }
+import ./playing { circle, count_on, open_page }
 import ./rules/pepper { Call }
 
 with test_tabs
@@ -58,6 +59,17 @@ test "in Pepper the gauge marks the paces that score, and has no dot to drag" {
   wait(3s)
   expect paces_that_score(tab) == [102.0, 118.0]
   expect tab.texts(css(".tempo")) == ["1.1 turns a second"]
+}
+
+test "an oval that's too fast for Salt has its needle past the paces that score" {
+  set_time_limit(120s)
+  tab = open_page()
+  tab.click("Pepper")
+  tab.click("Take the ropes")
+  circle(tab, 1.05, 4, radii: Vec2 { x: 35.0, y: 20.0 })
+  expect tab.texts(css(".tempo"))[0] is "1.0 turns a second" | "1.1 turns a second"
+  (needle, mark) = (tab.bounding_box(css(".needle")), tab.bounding_box(css(".scoring")))
+  expect needle.x + needle.width / 2.0 > mark.x + mark.width
 }
 
 // The words are at most 12 pixels high, so this band along the zone's middle has all of them.

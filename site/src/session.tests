@@ -1,7 +1,7 @@
 // A helper that plays a game by pointer or taps, with no page around it.
 import math { tau }
 import ./controls/controls { Controls }
-import ./game { Game }
+import ./game { Game, Mode }
 import ./physics/shape { Shape }
 import ./physics/vector { Vec2 }
 import ./remark { Remark }
@@ -21,7 +21,9 @@ pub data Session {
   shapes: Set<Shape> = Set(),
 }
 
-pub fn Session.new(kind: RopeKind) -> Session { Session { game: Game(kind, false) } }
+pub fn Session.new(kind: RopeKind, mode: Mode = :rhyme) -> Session {
+  Session { game: Game(kind, false, mode: mode) }
+}
 
 pub fn Session.doing(self) -> Doing { @game.yard.skipping.jumper.doing }
 

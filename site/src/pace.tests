@@ -1,0 +1,41 @@
+// The pace that the gauge shows, and what the ropes and the jumper make of it.
+import ./physics/vector { Vec2 }
+import ./session { Session }
+
+fn Session.needle(self) -> F64 { @game.effects.tempo }
+
+// Keeps to one pace, which the needle has to be within 0.05 of from the third second on.
+fn Session.hold(edit self, tempo: F64, seconds: F64) {
+  @circle(tempo, 3.0)
+  for _ in 0..@frames_in(seconds - 3.0) {
+    expect @needle().is_near(tempo.abs(), 0.05)
+    @move(tempo)
+  }
+}
+
+test "an oval that's too fast for Salt reads too fast, and one at Salt reads right and scores" {
+  var fast = Session { ..Session(:heavy, mode: :pepper), radii: Vec2 { x: 35.0, y: 20.0 } }
+  var right = copy fast
+  fast.hold(1.05, 20.0)
+  expect fast.game.count() > 20 and fast.game.best_points == 0
+
+  right.hold(0.9, 5.0)
+  while right.game.count() < 12 {
+    expect right.needle().to_fixed(1) == "0.9" and not right.remarks.has(:tripped)
+    right.move(0.9)
+  }
+
+  expect right.game.pepper.points == 12
+}
+
+test "an oval reads right, and breaks into two loops where a circle does" {
+  radii = each(Vec2 { x: 40.0, y: 20.0 }, Vec2 { x: 20.0, y: 40.0 })
+  direction = each(1.0, -1.0)
+  var arch = Session { ..Session(:heavy), radii }
+  var hurried = copy arch
+  arch.hold(1.5 * direction, 10.0)
+  expect arch.doing() is :jumping(_) and arch.game.count() > 10
+
+  hurried.hold(1.85 * direction, 10.0)
+  expect hurried.game.yard.shape() == :double_loop and not hurried.remarks.has(:running_in)
+}
