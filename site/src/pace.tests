@@ -1,6 +1,8 @@
 // The pace that the gauge shows, and what the ropes and the jumper make of it.
+import random
 import ./physics/vector { Vec2 }
-import ./session { Session }
+import ./rules/pepper { Call }
+import ./session { Session, between, either_way }
 
 fn Session.needle(self) -> F64 { @game.effects.tempo }
 
@@ -38,4 +40,37 @@ test "an oval reads right, and breaks into two loops where a circle does" {
 
   hurried.hold(1.85 * direction, 10.0)
   expect hurried.game.yard.shape() == :double_loop and not hurried.remarks.has(:running_in)
+}
+
+test "the needle finds the true pace of any fair oval in three seconds, whatever came before" {
+  set_time_limit(300s)
+  var rng = random.new(each(0..150))
+  var session = Session.drawn(edit rng)
+  match rng.below(3) {
+    0 => session.come_in_from(Vec2.at_angle(between(edit rng, 0.0, 6.3)) * 500.0, 0.3)
+    1 => session.circle(between(edit rng, -3.8, 3.8), 2.0)
+    else => {}
+  }
+
+  session.hold(between(edit rng, 0.3, 3.8) * either_way(edit rng), 6.0)
+}
+
+// She has to run in afresh at each call, so a shape that she only puts up with won't do.
+test "any fair oval that the needle shows well inside the paces that score does score" {
+  set_time_limit(300s)
+  var rng = random.new(each(0..40))
+  var session = Session.drawn(edit rng, mode: :pepper)
+  direction = either_way(edit rng)
+  for call in Call.all.filter(call => session.game.rope_kind == :light or not call.is_light_only) {
+    tempo = (call.tempo() + between(edit rng, -0.04, 0.04)) * direction
+    start = session.game.seconds
+    session.hold(tempo, 3.1)
+    while session.game.pepper.points < call.from_points + 12 {
+      expect session.game.pepper.advice is none and session.game.seconds < start + 20.0
+      session.move(tempo)
+    }
+
+    session.controls.stop()
+    session.wait(3.0)
+  }
 }
