@@ -123,6 +123,20 @@ as you slow to a stop, or as you start again after a single stop. Stopping again
 makes a burst, and starting after that can earn it. So can a twist that a trip leaves, if you keep
 turning.
 
+**The gauge shows your true pace,** by timing your last turn. A *fair oval* is a circle or an oval
+that's at least 40 pixels across its narrow way, and at most twice as long as it's wide. For a steady
+one, the needle is within 0.05 after three seconds, whatever came before. The ropes break where they
+do for a circle, and if the needle is well inside "scores", she runs in and scores. All of that is
+only tested. These are its limits:
+
+| For | The needle | She |
+|-|-|-|
+| an oval up to three times as long as it's wide | is as true, from 0.6 turns a second | may stay out, or be tripped, if it's tall |
+| a smaller one, down to 40 by 20 pixels | is as true, from 0.6 turns a second | may stay out at some paces |
+| a thinner one | can read low, and waver | often stays out |
+| a circle of 20 pixels or less | reads zero | hardly ever comes in |
+| a crawl, under 0.35 turns a second | can be up to 0.2 out | stays out |
+
 **In Pepper, a point comes only from a counted jump at the called pace, with your hand moving.**
 The points set the call.
 

@@ -32,7 +32,7 @@ pub fn Effects.tick(edit self, yard: Yard, slaps: [Slap], has_rhyme: Bool) {
   for slap in slaps { @dust.kick(slap, yard.material().weight) }
   @dust.tick(tick_seconds)
   @manner.follow(yard.skipping, tick_seconds, has_rhyme: has_rhyme)
-  @tempo += (yard.hand.tempo() - @tempo) * 3.0 * tick_seconds
+  @tempo += (yard.hand.tempo() - @tempo) * 6.0 * tick_seconds
   @keep_up_with(remark_on(yard))
 }
 

@@ -15,7 +15,13 @@ pub fn open_page() -> BrowserTab {
 }
 
 // Circles the mouse round a point in the yard, with one move for each frame.
-pub fn circle(tab: BrowserTab, tempo: F64, turns: Int, y: F64 = 300.0, radii: Vec2 = Vec2 { x: 70.0, y: 70.0 }) {
+pub fn circle(
+  tab: BrowserTab,
+  tempo: F64,
+  turns: Int,
+  y: F64 = 300.0,
+  radii: Vec2 = Vec2 { x: 70.0, y: 70.0 },
+) {
   for frame in 0..(F64(turns) / tempo.abs() * 12.0).round().to_int_clamped() {
     angle = tau * tempo * F64(frame) / 12.0
     tab.point_at(css("main"), 700.0 + radii.x * angle.cos(), y + radii.y * angle.sin())

@@ -15,8 +15,8 @@ pub data Session {
   controls: Controls = Controls(),
   frame_rate: F64 = 60.0,
 
-  // Half the width and height of the pointer's path, in pixels, the radians that it's tilted by, and
-  // how far round it has got. Its middle is at zero.
+  // Half the width and height of the pointer's path, in pixels, the radians that it's tilted by,
+  // and how far round it has got. Its middle is at zero.
   radii: Vec2 = Vec2 { x: 70.0, y: 70.0 },
   tilt: F64 = 0.0,
   turns: F64 = 0.0,
@@ -29,7 +29,10 @@ pub fn Session.new(kind: RopeKind, mode: Mode = :rhyme) -> Session {
 }
 
 pub fn between(edit rng: Rng, low: F64, high: F64) -> F64 { low + (high - low) * rng.float() }
-pub fn either_way(edit rng: Rng) -> F64 { if rng.below(2) == 0 { 1.0 } else { -1.0 } }
+
+pub fn either_way(edit rng: Rng) -> F64 {
+  if rng.below(2) == 0 { 1.0 } else { -1.0 }
+}
 
 // Someone who draws a circle or an oval that's at least 40 pixels across, and at most twice as long
 // as it's wide. Many are at those limits.

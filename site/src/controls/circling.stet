@@ -1,13 +1,13 @@
 // Turning by pointer. The player can circle anywhere, and drift as they go, since the middle of
 // their circles is taken to be wherever the pointer has been lately.
 import math { tau }
+import ../physics/laps { drift }
 import ../physics/vector { Vec2 }
 
 // A circle of this many pixels' radius is a full swing of the arm.
 const full_radius = 36.0
 
-// How quickly the middle follows the pointer, and how quickly past turns are forgotten, per second.
-const drift = 2.0
+// How quickly past turns are forgotten, per second.
 const forgetting = 0.45
 
 // The pointer is at rest once it has kept within this many pixels of one spot for this many

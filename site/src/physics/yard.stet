@@ -102,10 +102,10 @@ pub fn Yard.tick(edit self, aim: Vec2, is_stopped: Bool = false) -> List<Slap> {
   claim if is_stopped and @shape() == :tangle { old @shape() == :tangle }
 
   claim @is_jumper_hit == (keep_out_of_jumper returned true)
-  claim @is_hurried == (old @material().loops_at(old @hand.tempo(), old @loops) > 1)
+  claim @is_hurried == (old @material().loops_at(old @hand.steady_tempo, old @loops) > 1)
 
   // The turners nurse a hurried arch along until she's out of it, and only then does it break.
-  loops = @material().loops_at(@hand.tempo(), @loops)
+  loops = @material().loops_at(@hand.steady_tempo, @loops)
   @is_hurried = loops > 1
   if not @skipping.jumper.doing.is_in_play() { @loops = loops }
 
