@@ -1,6 +1,8 @@
 // The pace that the gauge shows, and what the ropes and the jumper make of it.
 import random
+import ./physics/shape { Shape }
 import ./physics/vector { Vec2 }
+import ./rope_kind { RopeKind }
 import ./rules/pepper { Call }
 import ./session { Session, between, either_way }
 
@@ -87,4 +89,30 @@ test "a circle that's too small to turn the ropes reads zero, and not some pace 
   var session = Session { ..Session(:heavy), radii: Vec2 { x: 10.0, y: 10.0 } }
   session.circle(each(0.9, 1.35, 2.5), 6.0)
   expect session.needle() < 0.05
+}
+
+// Keeps to one pace, at which the ropes have to be in this shape from the third second on.
+fn Session.settle_into(edit self, shape: Shape, tempo: F64, seconds: F64) {
+  @circle(tempo, 3.0)
+  for _ in 0..@frames_in(seconds - 3.0) {
+    expect @game.yard.shape() == shape
+    @move(tempo)
+  }
+}
+
+test "two loops join up at a pace that she jumps, and she's in within ten seconds" {
+  (kind, hurried, tempo) =
+    each((RopeKind.heavy, 1.8, 1.55), (RopeKind.heavy, 1.8, 1.62), (RopeKind.light, 2.3, 1.95))
+  var session = Session(kind)
+  session.circle(hurried, 5.0)
+  expect session.game.yard.shape() == :double_loop
+  session.settle_into(:arch, tempo, 10.0)
+  expect session.doing() is :jumping(_)
+}
+
+test "three loops become two at a pace that's marked for two" {
+  var session = Session(:heavy)
+  session.circle(3.0, 5.0)
+  expect session.game.yard.shape() == :triple_loop
+  session.settle_into(:double_loop, 2.45, 6.0)
 }
