@@ -116,3 +116,47 @@ test "three loops become two at a pace that's marked for two" {
   expect session.game.yard.shape() == :triple_loop
   session.settle_into(:double_loop, 2.45, 6.0)
 }
+
+// The turners drop the ropes while she's caught, so the first pace ends before she can run in.
+test "just inside any zone of the gauge, the ropes take its shape, whatever pace came before" {
+  set_time_limit(300s)
+  var rng = random.new(each(0..150))
+  var session = Session.drawn(edit rng)
+  material = session.game.rope_kind.material()
+  zones = [
+    (Shape.arch, 0.6, material.two_loops),
+    (Shape.double_loop, material.two_loops, material.three_loops),
+    (Shape.triple_loop, material.three_loops, 3.8),
+  ]
+
+  (shape, from, to) = zones[rng.below(3)]
+  (before, direction) = (between(edit rng, 0.2, 3.8), either_way(edit rng))
+  session.circle(before * direction, if before > material.two_loops + 0.1 { 4.0 } else { 1.5 })
+  session.settle_into(shape, [from + 0.051, to - 0.051][rng.below(2)] * direction, 6.0)
+}
+
+test "near a border between two zones, a steady pointer or steady taps don't make the ropes flicker" {
+  set_time_limit(300s)
+  var rng = random.new(each(0..80))
+  var session = Session.drawn(edit rng)
+  material = session.game.rope_kind.material()
+  tempo = [material.two_loops, material.three_loops][rng.below(2)] + between(edit rng, -0.05, 0.05)
+  is_by_keys = rng.below(2) == 0
+  var held: List<Shape> = [], beat = 0.0
+  for frame in 0..session.frames_in(20.0) {
+    if is_by_keys {
+      beat += 2.0 * tempo / session.frame_rate
+      if beat >= 1.0 { session.controls.tapping.tap() }
+      beat = beat.floor_mod(1.0)
+      session.frame()
+    } else {
+      session.move(tempo)
+    }
+
+    shape = session.game.yard.shape()
+    if frame < session.frames_in(3.0) or shape == :wobble { continue }
+    if held.last() != shape { held.push(shape) }
+  }
+
+  expect 1 <= held.size <= 2
+}

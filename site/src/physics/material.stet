@@ -51,3 +51,14 @@ pub fn Material.loops_at(self, tempo: F64, current: Loops) -> Loops {
   if tempo > @two_loops - (if current >= 2 { rejoining_margin } else { 0.0 }) { return 2 }
   1
 }
+
+// More than 0.05 inside one of the gauge's zones, a pace calls for that zone's loops, whatever came
+// before. Nearer to a border, it keeps to the answer that it first gave.
+pub proof fn the_gauge_gives_the_loops(is_heavy: Bool, tempo: F64, current: Loops) {
+  spec material = if is_heavy { heavy_rope } else { light_cord }
+  spec loops = material.loops_at(tempo, current)
+  claim if tempo < material.two_loops - 0.05 { loops == 1 }
+  claim if material.two_loops + 0.05 < tempo < material.three_loops - 0.05 { loops == 2 }
+  claim if tempo > material.three_loops + 0.05 { loops == 3 }
+  claim material.loops_at(tempo, loops) == loops
+}
