@@ -137,6 +137,14 @@ only tested. These are its limits:
 | a circle of 20 pixels or less | reads zero | hardly ever comes in |
 | a crawl, under 0.35 turns a second | can be up to 0.2 out | stays out |
 
+**The ropes take the shape that the gauge marks.** Once a steady pace has been more than 0.05 inside
+"she'll jump", "2 loops" or "3 loops" for three seconds, they have that shape, whatever pace came
+before. Nearer to a border they keep the shape that they have. A hurried arch still waits until she's
+out, and a trip or a tangle can take longer. It's proved that such a pace, as the page measures it,
+calls for that many loops. That the ropes follow in time, and don't flicker, is only tested. Six
+taps a second on a screen of 30 frames a second are too uneven, and can flip light cord between two
+loops and three.
+
 **In Pepper, a point comes only from a counted jump at the called pace, with your hand moving.**
 The points set the call.
 
@@ -236,7 +244,6 @@ them, and the feel was tuned with simulated hands.
 - The best points are saved apart from the other records, so that a tab that's still running the
   page from before Pepper can't lose either. So is "Salt to pepper", if it took both ropes.
 - Choosing a rope sends her out even if your hand goes straight on turning.
-- A rope has to slow a little below the pace at which it broke before its loops join up again.
 - Letting go of the mouse's button isn't a stop, and the chalkboard doesn't stop a demonstration.
 - The hint has a strip at the foot of the yard, and the camera keeps the children above it. While it
   shows, your turner is marked "You".

@@ -142,6 +142,9 @@ test "near a border between two zones, a steady pointer or steady taps don't mak
   material = session.game.rope_kind.material()
   tempo = [material.two_loops, material.three_loops][rng.below(2)] + between(edit rng, -0.05, 0.05)
   is_by_keys = rng.below(2) == 0
+
+  // At 30 frames a second, six taps a second come four or five frames apart, which isn't steady.
+  if is_by_keys and tempo > 3.0 { session.frame_rate = max(session.frame_rate, 60.0) }
   var held: List<Shape> = [], beat = 0.0
   for frame in 0..session.frames_in(20.0) {
     if is_by_keys {

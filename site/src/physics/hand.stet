@@ -17,9 +17,10 @@ const least_spread = 0.1
 const least_stretch = 0.12
 const learning = 0.3
 
-// How quickly the steady tempo follows the tempo, per second, and the most that it falls behind.
+// How quickly the steady tempo follows the tempo, per second, and the greatest share of it
+// that it falls behind by.
 const steadying = 2.0
-const furthest_behind = 0.15
+const furthest_behind = 0.09
 
 pub type Hand {
   // Where it is, as a share of the arm's reach.
@@ -57,8 +58,9 @@ pub fn Hand.follow(edit self, aim: Vec2, seconds: F64) {
     @stretch += (Vec2.at_angle(2.0 * @offset.angle()) - @stretch) * (learning * seconds)
   }
 
-  behind = (@tempo() - @steady_tempo).clamp(-furthest_behind, furthest_behind)
-  @steady_tempo = @tempo() - behind * (1.0 - steadying * seconds)
+  tempo = @tempo()
+  behind = (tempo - @steady_tempo).clamp(-furthest_behind * tempo, furthest_behind * tempo)
+  @steady_tempo = tempo - behind * (1.0 - steadying * seconds)
 }
 
 // This needs no whole lap, so it's quick to tell a start or a stop, but it's too slow for an oval.
@@ -84,5 +86,5 @@ pub fn Hand.tempo(self) -> F64 {
 
 // How much swing the hand is giving, from 0 to 1. Small or slow circles give little.
 pub fn Hand.effort(self) -> F64 {
-  ramp(@felt_spin().abs() / tau, 0.25, 0.65) * ramp(@offset.length(), 0.1, 0.5)
+  ramp(@spin().abs() / tau, 0.25, 0.65) * ramp(@offset.length(), 0.1, 0.5)
 }

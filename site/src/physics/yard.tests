@@ -205,7 +205,7 @@ test "the rules are told of no more rope than there is" {
   }
 }
 
-test "loops only join up again a little below the pace at which they broke" {
+test "loops keep as they are just by the pace at which they break, and no further from it" {
   material = each(heavy_rope, light_cord)
   (breaks_at, fewer, more) = each(
     (material.two_loops, Shape.arch, Shape.double_loop),
@@ -213,7 +213,13 @@ test "loops only join up again a little below the pace at which they broke" {
   )
 
   var player = Player(material)
-  for (change, shape) in [(-0.1, fewer), (0.1, more), (-0.1, more), (-0.3, fewer)] {
+  for (change, shape) in [
+    (-0.1, fewer),
+    (0.02, fewer),
+    (0.05, more),
+    (-0.02, more),
+    (-0.05, fewer),
+  ] {
     player.turn(breaks_at + change, 8.0)
     expect player.yard.shape() == shape
   }
