@@ -119,9 +119,16 @@ times in 20.
 
 **One stop is never a tangle.** Ropes often take a twist as they drop. It's proved that they never
 come to be called a tangle while your hand is stopped. It's only tested that they aren't called one
-as you slow to a stop, or as you start again after a single stop. Stopping again within five seconds
-makes a burst, and starting after that can earn it. So can a twist that a trip leaves, if you keep
-turning.
+as you slow to a stop, or as you start again after a single stop.
+
+**A tangle has to be earned.** A hand that comes in from anywhere, and then circles one way without a
+stop, never makes one. A twist is only called a tangle after one of these, which is only tested:
+
+- You change direction four times, with at most five seconds from each to the next, and no rest of
+  half a second.
+- You turn in bursts. That's stopping, going round at least once, stopping again within five seconds,
+  and starting within five more.
+- A trip leaves it, and you keep turning.
 
 **The gauge shows your true pace,** by timing your last turn. A *fair oval* is a circle or an oval
 that's at least 40 pixels across its narrow way, and at most twice as long as it's wide. For a steady
@@ -249,7 +256,8 @@ them, and the feel was tuned with simulated hands.
   shows, your turner is marked "You".
 - Toasts and tooltips let the mouse through to the yard, so a toast can't be dismissed. It goes by
   itself after four seconds.
-- The turners let the ropes drop while she's caught, and shake out any twist after three seconds.
+- The turners let the ropes drop while she's caught, and shake out any twist after three seconds. One
+  that wasn't earned goes as soon as you've gone round once.
 - Each rope is a chain of beads with gravity, drag and collisions, and the partner's hand is a
   weight on a spring. But a real turner feels the rope and a pointer can't, so the beads are also
   nudged toward the whirl that your pace calls for. The paces at which a rope breaks are chosen for

@@ -84,6 +84,12 @@ pub fn Hand.tempo(self) -> F64 {
   if @spread < least_spread { 0.0 } else { (@timed_spin() else @felt_spin()).abs() / tau }
 }
 
+// How far round it has gone in all, in turns counterclockwise.
+pub fn Hand.turns(self) -> F64 { @laps.turns }
+
+// Whether it has just gone round one way, and is still going.
+pub fn Hand.is_circling(self) -> Bool { @laps.spin() is not none }
+
 // How much swing the hand is giving, from 0 to 1. Small or slow circles give little.
 pub fn Hand.effort(self) -> F64 {
   ramp(@spin().abs() / tau, 0.25, 0.65) * ramp(@offset.length(), 0.1, 0.5)

@@ -24,7 +24,7 @@ pub type Laps {
   outward: Vec2 = Vec2 {},
 
   // How far round the hand has gone in all, in turns counterclockwise.
-  turns: F64 = 0.0,
+  pub readonly turns: F64 = 0.0,
 
   // The mark that it last passed, which way it was going, and how long ago that was.
   mark: F64 = 0.0,

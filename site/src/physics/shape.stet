@@ -25,7 +25,7 @@ const slowest_wobble = 0.5
 const attention = 4.0
 
 // A twist is taken to last this many seconds after it comes undone, so that a name doesn't flicker.
-const twist_lingers = 0.6
+const twist_lingers = 0.75
 
 pub type Shapes {
   strengths: [F64; 3] = [0.0; 3],

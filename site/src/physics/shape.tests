@@ -32,21 +32,20 @@ test "shaking up and down is only a wobble, which dies away" {
 test "scribbling tangles the ropes, and they can be turned again afterward" {
   var player = Player(heavy_rope)
   var tick = 0
-  while player.yard.shape() != :tangle {
+  while player.yard.shape() != :tangle or not are_wound(player.yard.first, player.yard.second) {
     _ = player.yard.tick(scribble(F64(tick) * tick_seconds))
     tick += 1
     expect tick < ticks_in(10.0)
   }
 
-  expect are_wound(player.yard.first, player.yard.second)
   player.turn(1.1, 14.0)
   expect player.yard.shape() == :arch and player.count() > 0
 }
 
 // This scribble ties a knot that wouldn't come undone by itself.
-test "the turners shake out a tangle after three seconds" {
+test "the turners shake out a twist after three seconds" {
   var player = Player(heavy_rope), tick = 0
-  while player.yard.shape() != :tangle {
+  while not are_wound(player.yard.first, player.yard.second) {
     _ = player.yard.tick(scribble(1.1 * F64(tick) * tick_seconds))
     tick += 1
     expect tick < ticks_in(10.0)
@@ -55,5 +54,5 @@ test "the turners shake out a tangle after three seconds" {
   player.rest(2.9)
   expect are_wound(player.yard.first, player.yard.second)
   player.rest(1.1)
-  expect player.yard.shape() != :tangle
+  expect player.yard.shape() != :tangle and not are_wound(player.yard.first, player.yard.second)
 }

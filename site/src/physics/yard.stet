@@ -26,7 +26,7 @@ const trail = 0.35
 // Anything softer than this, in meters a second, is a rope lying down and not a slap.
 const softest_slap = 1.0
 
-// After this many seconds the turners shake a twist out, and the ropes slip free of each other.
+// After this many seconds the turners shake out any twist.
 const longest_twist = 3.0
 
 pub type Yard {
@@ -115,9 +115,8 @@ pub fn Yard.tick(edit self, aim: Vec2, is_stopped: Bool = false) -> List<Slap> {
   var slaps = List<Slap>()
   for _ in 0..steps_per_tick { slaps.extend(@step_ropes(goal)) }
 
-  // Ropes that were dropped because she's caught aren't being whipped up, whatever the hand does.
-  is_whipped = @stops.tick(@hand, is_stopped, @shapes, tick_seconds)
-  can_tangle = is_whipped and not @skipping.jumper.doing.is_caught()
+  is_caught = @skipping.jumper.doing.is_caught()
+  can_tangle = @stops.tick(@hand, is_stopped, is_caught, @shapes, tick_seconds)
   @shapes.measure(@first, @second, can_tangle, tick_seconds)
   @seconds_twisted = if @shapes.is_twisted() { @seconds_twisted + tick_seconds } else { 0.0 }
 
@@ -159,8 +158,15 @@ fn Yard.step_ropes(edit self, aim: Vec2) -> List<Slap> {
     .filter(slap => slap.speed > softest_slap)
 }
 
+// Whether the ropes can slip free of each other. A twist that came by accident goes as soon as the
+// hand is circling.
+fn Yard.is_shaking_out(self) -> Bool {
+  is_accident = @shapes.is_twisted() and @shape() != :tangle and not @stops.has_earned_a_tangle()
+  @seconds_twisted >= longest_twist or (is_accident and @hand.is_circling())
+}
+
 fn Yard.collide(edit self) {
-  if @seconds_twisted < longest_twist { keep_ropes_apart(edit @first, edit @second) }
+  if not @is_shaking_out() { keep_ropes_apart(edit @first, edit @second) }
   keep_short_of_waiting_places(edit @first)
   keep_short_of_waiting_places(edit @second)
 

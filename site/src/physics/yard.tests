@@ -134,7 +134,7 @@ test "under an unsteady hand, a rope inside the jumper means zero, and a jump me
     before = player.count()
 
     // She's seldom touched by wandering alone, so later on the hand also stalls now and then.
-    is_stalled = tick > ticks_in(90.0) and tick % ticks_in(10.0) < ticks_in(1.0)
+    is_stalled = tick > ticks_in(90.0) and tick % ticks_in(8.0) < ticks_in(1.0)
     player.tick(if is_stalled { 0.0 } else { 1.2 * (1.0 + wander) })
     jumper = player.yard.skipping.jumper
     (z, soles) = (F64(jumper.across) / 1000.0, F64(jumper.lift) / 1000.0)
