@@ -1,0 +1,75 @@
+// What can be read in a window of each size.
+import test_tabs { BoundingBox, BrowserTab, becomes_true, css }
+import ./playing { count_on, open_page, tap_keys }
+import ./rules/pepper { Call }
+
+with test_tabs
+
+const small_windows = [(390, 480), (320, 454), (540, 480)]
+
+const panels = css(".score, .rhyme, .caller, .gauge, .bar button")
+const words = css(".count, .best, .rhyme, .call, .advice, .points, .to-beat, .shape, .tempo")
+
+// Resizes the window, and says what can't be read in it.
+fn faults_at(tab: BrowserTab, width: Int, height: Int) -> List<Text> {
+  tab.resize(width, height)
+  var faults = List<Text>()
+  for boxes in [tab.bounding_boxes(panels), tab.bounding_boxes(words)] {
+    for i, box in boxes {
+      if boxes[..i].any(other => other.overlaps(box)) { faults.push("an overlap at {box}") }
+      if not (0.0 <= box.x <= F64(width) - box.width and 0.0 <= box.y <= F64(height) - box.height) {
+        faults.push("off the screen at {box}")
+      }
+
+      // That's a line of 11-pixel type.
+      if box.height < 13.0 { faults.push("tiny words at {box}") }
+    }
+  }
+
+  if tab.overflows_horizontally(
+    css("html, .bar, .bar button, .reading, .tempo, .zone, .caller p")
+  ) {
+    faults.push("words are cut off")
+  }
+
+  // The zones' words are 4.2% of the track's width, up to 12 pixels.
+  if tab.bounding_box(css(".track")).width * 0.042 < 11.0 { faults.push("the gauge is tiny") }
+  faults.map(fault => "{width} by {height}: {fault}")
+}
+
+fn faults_in(tab: BrowserTab, windows: [(Int, Int)]) -> List<Text> {
+  windows.flat_map(((width, height)) => faults_at(tab, width, height))
+}
+
+// Words that throb would be measured at any size, so this stills them once the page is under way.
+fn open_still() -> BrowserTab {
+  tab = open_page()
+  tab.set_reduced_motion(true)
+  tab
+}
+
+// She's jumping to the rhyme's longest line, with a count of three figures.
+fn open_on_a_long_rhyme() -> BrowserTab {
+  tab = open_still()
+  while count_on(tab) < 101 { tap_keys(tab, 333ms, 1) }
+  expect tab.texts(css(".rhyme")) == ["Teddy bear, teddy bear, touch the ground"]
+  expect tab.texts(css(".best, .shape")) == ["Your best: {count_on(tab)}", "Smooth arch"]
+  tab
+}
+
+test "in a small window, the count, the rhyme and the gauge can all be read" {
+  set_time_limit(600s)
+  expect faults_in(open_on_a_long_rhyme(), small_windows) == []
+}
+
+test "in a small window, the count, every call and the gauge can all be read" {
+  set_time_limit(600s)
+  tab = open_still()
+  tab.click("Pepper")
+  tab.click("Light cord")
+  for call in Call.all {
+    expect becomes_true(20s, () => tab.texts(css(".call")) == [call.label])
+    if call != :salt { expect becomes_true(3s, () => tab.is_visible("Faster")) }
+    expect faults_in(tab, small_windows) == []
+  }
+}
