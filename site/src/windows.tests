@@ -73,3 +73,25 @@ test "in a small window, the count, every call and the gauge can all be read" {
     expect faults_in(tab, small_windows) == []
   }
 }
+
+// These lie on each side of every size at which the styles change, and between them.
+fn windows_from_320_by_440() -> List<(Int, Int)> {
+  widths = [320, 360, 384, 385, 440, 512, 513, 568, 656, 657, 704, 705, 780, 864, 865, 1088, 1089]
+  widths.flat_map(width => [440, 480, 481, 600, 736, 737].map(height => (width, height)))
+}
+
+test "in every window from 320 by 440, nothing in Rhyme is covered, cut off or tiny" {
+  set_time_limit(600s)
+  expect faults_in(open_on_a_long_rhyme(), windows_from_320_by_440()) == []
+}
+
+// "Mustard" and "Faster" make the widest line, and the best has three figures.
+test "in every window from 320 by 440, nothing in Pepper is covered, cut off or tiny" {
+  set_time_limit(600s)
+  tab = open_still()
+  tab.store(:local, "points", `{"heavy":150,"light":140}`)
+  tab.click("Pepper")
+  expect becomes_true(20s, () => tab.is_visible("Faster"))
+  expect tab.texts(css(".call, .to-beat")) == ["Mustard", "Best: 150"]
+  expect faults_in(tab, windows_from_320_by_440()) == []
+}
