@@ -139,7 +139,7 @@ only tested. These are its limits:
 | For | The needle | She |
 |-|-|-|
 | an oval up to three times as long as it's wide | is as true, from 0.6 turns a second | may stay out, or be tripped, if it's tall |
-| a smaller one, down to 40 by 20 pixels | is as true, from 0.6 turns a second | may stay out at some paces |
+| a smaller one, down to 40 by 20 pixels, or a circle of 30 | is as true, from 0.6 turns a second | may stay out at some paces |
 | a thinner one | can read low, and waver | often stays out |
 | a circle of 20 pixels or less | reads zero | hardly ever comes in |
 | a crawl, under 0.35 turns a second | can be up to 0.2 out | stays out |
@@ -224,7 +224,8 @@ call that panics. No rule relies on a check at run time. These are only tested:
 - All of the physics, including finding a bounce, measuring your pace, whether that calls for a
   second loop, and naming the ropes' shapes.
 - That steady ropes do leave her a gap, and that a steady hand doesn't get her touched once she's
-  in. A tiny or a tall oval may never bring her in, and a tall, slow one can still trip her, rarely.
+  in. An oval that isn't a fair one may never bring her in, and a tall, slow oval can still trip
+  her, rarely.
 - When she takes off once she's in, measuring how far a rope is from where she expected it, which
   way she leaves, and walking off after a trip.
 - That the hand in the yard follows your pointer or taps, and telling when you have stopped.
@@ -232,9 +233,11 @@ call that panics. No rule relies on a check at run time. These are only tested:
   ticks each.
 - Which buttons start a new game, and so take the count and the points back to zero.
 - That the page chalks up the game that's being played and saves it, even from two tabs at once.
-- What the page shows. The hint covers nobody, the call covers nobody in 16 sizes of window, the
-  gauge can be read at every call in four sizes, and a toast covers nobody at 900 by 600. In a short
-  window, a toast can cover a child.
+- What the page shows. In windows at least 320 wide and 440 high, the count, the rhyme or the call,
+  the gauge and the buttons are legible and cover none of each other, which is tried in 102 sizes.
+  The hint covers nobody, the call covers nobody in 16 sizes, the gauge can be read at every call in
+  seven, and one toast covers nobody at 900 by 600. A second toast, or one in a short window, can
+  cover a child.
 
 The tests check when each sound is due, and that playing them breaks nothing. Nobody has listened to
 them, and the feel was tuned with simulated hands.
@@ -246,8 +249,9 @@ them, and the feel was tuned with simulated hands.
 - "Faster" or "Slower" stays until the next jump or a touch, and for 1.5 seconds at most.
 - In Pepper the rhyme's tune isn't sung, so that the beat can be heard. The mark goes clockwise, but
   you can circle either way. It still goes round if you've asked for less motion.
-- On a small, upright screen, the call takes the title's place. In a window under 380 pixels high,
-  it may cover her speech bubble.
+- On a small, upright screen, the call takes the title's place, and so does the rhyme in a window
+  that's both short and narrow. In a window under 380 pixels high, the call may cover her speech
+  bubble.
 - The best points are saved apart from the other records, so that a tab that's still running the
   page from before Pepper can't lose either. So is "Salt to pepper", if it took both ropes.
 - Choosing a rope sends her out even if your hand goes straight on turning.

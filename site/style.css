@@ -370,6 +370,44 @@ h1 span {
   .demo { grid-column: span 2 }
 }
 
+/* A window that's short and narrow can spare a row for the gauge, and the rhyme takes the title's
+   place, on two lines if it has to. */
+@media (min-height: 27.5rem) and (max-height: 30rem) and (max-width: 44rem) {
+  .overlay:has(.rhyme) h1 { opacity: 0 }
+  .toasts { --toasts-inset: 5.2rem 1rem auto auto }
+
+  .rhyme {
+    left: 0.4rem;
+    max-width: calc(100vw - 8.75rem);
+    padding-inline: 0.6rem;
+    border-radius: 0.9rem;
+    font-size: min(1.1rem, 4.6vw);
+    white-space: normal;
+    transform: none;
+  }
+
+  .rhyme span {
+    display: inline-block;
+    white-space: pre;
+  }
+
+  .bar {
+    flex-wrap: wrap;
+    gap: 1.3rem 0.4rem;
+    padding-bottom: 1.15rem;
+  }
+
+  .bar > .gauge {
+    order: -1;
+    flex-basis: 100%;
+    max-width: none;
+    font-size: 0.85rem;
+  }
+
+  .choices,
+  .actions { flex: 1 1 auto }
+}
+
 @media (hover: none) {
   .hint .keys { display: none }
 }

@@ -93,6 +93,20 @@ p {
   }
 }
 
+/* On the narrowest screens the beat and the call give up some room, so that the points stay legible. */
+@media (max-width: 24rem) and (max-height: 46rem) {
+  .caller {
+    column-gap: 0.4em;
+    width: 16.5em;
+    padding-right: 0.6em;
+    font-size: min(0.8rem, (100vw - 8.5rem) / 16.5);
+  }
+
+  .beat { width: 3.2em }
+  .call { font-size: 1.6em }
+  .points { font-size: 1.05em }
+}
+
 @media (max-height: 30rem) and (min-width: 32.01rem) {
   .caller {
     top: 0.2rem;

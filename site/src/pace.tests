@@ -80,7 +80,12 @@ test "any fair oval that the needle shows well inside the paces that score does 
 // These are the limits that README.md gives for other ovals.
 test "the needle is true for an oval that's three times as long as it's wide, or half the size" {
   set_time_limit(120s)
-  radii = each(Vec2 { x: 60.0, y: 20.0 }, Vec2 { x: 150.0, y: 50.0 }, Vec2 { x: 20.0, y: 10.0 })
+  radii = each(
+    Vec2 { x: 60.0, y: 20.0 },
+    Vec2 { x: 150.0, y: 50.0 },
+    Vec2 { x: 20.0, y: 10.0 },
+    Vec2 { x: 15.0, y: 15.0 },
+  )
   var session = Session { ..Session(:heavy), radii, tilt: each(0.0, 0.8, 1.6) }
   session.hold(each(0.65, -1.05, 1.9, -3.5), 5.0)
 }

@@ -21,7 +21,6 @@ fn faults_at(tab: BrowserTab, width: Int, height: Int) -> List<Text> {
         faults.push("off the screen at {box}")
       }
 
-      // That's a line of 11-pixel type.
       if box.height < 13.0 { faults.push("tiny words at {box}") }
     }
   }
