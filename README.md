@@ -63,7 +63,7 @@ earns two.
 touch, that nothing else in a game lowers it, and that nothing else trips her.
 
 **No rope reaches her while she waits in her place,** whatever your hand does. A whipped rope is
-stopped 5 cm short of her box, and she leans away from it, so it isn't drawn going through her
+stopped about 4 cm short of her box, and she leans away from it, so it isn't drawn going through her
 either. That's only tested, with ropes that are flung harder than a hand can.
 
 **She hops out when it goes wrong.** It's proved that, while she's jumping, she starts to leave just
@@ -94,7 +94,8 @@ she's in. Her jumps and touches count as usual while they do. How well they carr
 
 She isn't sure to get out untouched, and that part is only tested. This is what you can count on,
 with either rope, when she's jumping at one turn a second and you change the pace of a mouse. Each
-row is tried at 60 moments of a turn, circling clockwise. From other paces it can go worse.
+row is tried at 60 moments of a turn, circling clockwise. From other paces, or counterclockwise, it
+can go worse.
 
 | If you | She |
 |-|-|
@@ -221,8 +222,8 @@ call that panics. No rule relies on a check at run time. These are only tested:
 - That the boxes match the ropes and the drawing. One test ignores the boxes, and checks the count
   against the ropes themselves under an unsteady hand. Another checks that no rope goes through her
   head, hands or shoes as they're drawn, unless it catches her.
-- All of the physics, including finding a bounce, measuring your pace, whether that calls for a
-  second loop, and naming the ropes' shapes.
+- All of the physics, including finding a bounce, measuring your pace, keeping the ropes from her
+  waiting places, and naming the ropes' shapes.
 - That steady ropes do leave her a gap, and that a steady hand doesn't get her touched once she's
   in. An oval that isn't a fair one may never bring her in, and a tall, slow oval can still trip
   her, rarely.

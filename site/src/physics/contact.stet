@@ -17,7 +17,7 @@ const link_range = 3
 // The jumper stops a rope a little way inside her outline.
 const body_radius = 0.13
 
-// A rope stops 5 cm short of where she waits. Only one that's whipped and stretches gets that far.
+// A rope's beads stop 5 cm short of where she waits. Only a whipped rope stretches that far.
 const widest_swing = F64(waiting_distance - half_width - 50) / 1000.0
 
 data Segment { start: Vec3, end: Vec3 }
