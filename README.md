@@ -147,9 +147,9 @@ only tested. These are its limits:
 
 **The ropes take the shape that the gauge marks.** Once a steady pace has been more than 0.05 inside
 "she'll jump", "2 loops" or "3 loops" for three seconds, they have that shape, whatever pace came
-before. Nearer to a border they keep the shape that they have. A hurried arch still waits until she's
-out, and a trip or a tangle can take longer. It's proved that such a pace, as the page measures it,
-calls for that many loops. That the ropes follow in time, and don't flicker, is only tested. Six
+before. Nearer to a border they can have either. A hurried arch still waits until she's out, and a
+trip or a tangle can take longer. It's proved that a pace so far inside a zone, as the page measures
+it, calls for that many loops. That the ropes follow in time, and don't flicker, is only tested. Six
 taps a second on a screen of 30 frames a second are too uneven, and can flip light cord between two
 loops and three.
 
@@ -242,6 +242,9 @@ call that panics. No rule relies on a check at run time. These are only tested:
 
 The tests check when each sound is due, and that playing them breaks nothing. Nobody has listened to
 them, and the feel was tuned with simulated hands.
+
+The owner accepts some smaller limits, such as a stray arrow key losing the count. They're among the
+findings in REVIEWS.md.
 
 ## Where the brief was silent
 
