@@ -5,6 +5,14 @@ with test_tabs
 
 fn best_on(tab: BrowserTab) -> List<Text> { tab.texts(css(".best")) }
 
+// Opens the page with each of these texts saved under its key.
+fn open_with(saved: [(Str, Str)]) -> BrowserTab {
+  tab = open_page()
+  for (key, text) in saved { tab.store(:local, key, text) }
+  tab.reload()
+  tab
+}
+
 test "a demonstration sets no records" {
   tab = open_page()
   wait(7s)
@@ -134,10 +142,10 @@ test "two tabs that play at once keep each other's records" {
   expect light.texts(css(".done strong")) == ["A smooth arch"]
 }
 
+// No page has ever listed Salt to pepper among the feats under this key.
 test "saved records that can't be read don't stop the game" {
-  tab = open_page()
-  tab.store(:local, "records", "not a record")
-  tab.reload()
+  text = each("not a record", `{"heavy_best":30,"light_best":0,"feats":["salt_to_pepper"]}`)
+  tab = open_with([("records", text)])
   tab.click("Take the ropes")
   expect best_on(tab) == ["Your best: 0"]
 }
@@ -149,9 +157,7 @@ const old_records = `{"heavy_best":30,"light_best":0,"feats":["arch","whole_rhym
 
 test "records from before Pepper are kept, and a game of Rhyme scores no points" {
   set_time_limit(300s)
-  tab = open_page()
-  tab.store(:local, "records", old_records)
-  tab.reload()
+  tab = open_with([("records", old_records)])
   tab.click("Take the ropes")
   expect best_on(tab) == ["Your best: 30"] and tab.texts(css(".done-count")) == ["2/7"]
   while count_on(tab) < 40 { tap_keys(tab, 556ms, 1) }
@@ -221,6 +227,60 @@ test "48 points with both ropes together chalk up Salt to pepper once, and each 
   tab.click("Chalkboard")
   expect tab.texts(css(".done strong")) == ["A smooth arch", "The whole rhyme", "Salt to pepper"]
   expect tab.stored(:local, "points") == `{"heavy":40,"light":8}`
+}
+
+const shared_points = `{"heavy":40,"light":8}`
+
+test "best points that add up to 48 aren't Salt to pepper, unless it's saved too" {
+  tab = open_with([("points", shared_points)])
+  tab.click("Chalkboard")
+  expect tab.texts(css(".done-count, .done strong, .best-points"))
+    == ["0/7", "Your best points are 40 with heavy rope, and 8 with light cord."]
+  tab.store(:local, "salt_to_pepper", "true")
+  expect tab.texts(css(".done-count, .done strong")) == ["1/7", "Salt to pepper"]
+}
+
+test "48 best points with one rope are Salt to pepper, with nothing more saved" {
+  tab = open_with([("points", `{"heavy":48,"light":0}`)])
+  tab.click("Chalkboard")
+  wait(1s)
+  expect tab.texts(css(".done-count, .done strong")) == ["1/7", "Salt to pepper"]
+  expect tab.stored_keys(:local) == ["points"]
+}
+
+test "Salt to pepper that took both ropes isn't announced again for one, and stays saved" {
+  set_time_limit(600s)
+  tab = open_with([("points", shared_points), ("salt_to_pepper", "true")])
+  tab.click("Pepper")
+  tap_to_the_beat(tab, () => {
+    expect tab.count(css(".toast"), showing: "salt to pepper") == 0
+    points_on(tab) == 48
+  })
+
+  expect tab.texts(css(".done-count")) == ["3/7"]
+  expect tab.stored(:local, "points") == `{"heavy":48,"light":8}`
+  expect tab.stored(:local, "salt_to_pepper") == "true"
+}
+
+test "each key is read by itself, and is only saved when it has something to gain" {
+  set_time_limit(300s)
+  tab = open_with([
+    ("records", old_records),
+    ("points", "nonsense"),
+    ("salt_to_pepper", "nonsense"),
+  ])
+  tab.click("Chalkboard")
+  expect tab.texts(css(".done-count, .bests, .best-points")) == [
+    "2/7",
+    "Your best is 30 with heavy rope, and 0 with light cord.",
+    "Your best points are 0 with heavy rope, and 0 with light cord.",
+  ]
+  tab.click("Back to the ropes")
+  tab.click("Pepper")
+  tap_to_the_beat(tab, () => points_on(tab) == 3)
+  expect tab.stored(:local, "points") == `{"heavy":3,"light":0}`
+  expect tab.stored(:local, "records") == old_records
+  expect tab.stored(:local, "salt_to_pepper") == "nonsense"
 }
 
 test "a demonstration of Pepper saves nothing, and taking the ropes starts again at Salt" {
