@@ -1,49 +1,25 @@
 // The chalkboard, which has the player's records and says how to play.
 import icons { Icon }
-import storage
 import widgets/dialog
 import widgets/toasts
 import ./game { Game }
-import ./records { BestPoints, Feat, Records, salt_to_pepper, salt_to_pepper_points, showing_of }
+import ./records { Feat, showing_of }
 import ./rope_kind { RopeKind }
+import ./saving
 
-live saved = storage.slot("records", Records {})
-live saved_points = storage.slot("points", BestPoints {})
-
-// Whether the seventh feat was earned with both ropes together, which neither rope's best shows.
-live saved_shared_feat = storage.slot("salt_to_pepper", false)
-
-pub fn best(kind: RopeKind) -> Int { @saved.value.best(kind) }
-pub fn best_points(kind: RopeKind) -> Int { @saved_points.value.with_rope(kind) }
+pub fn best(kind: RopeKind) -> Int { saving.records.counts.with_rope(kind) }
+pub fn best_points(kind: RopeKind) -> Int { saving.records.points.with_rope(kind) }
+fn is_done(feat: Feat) -> Bool { saving.records.feats.has(feat) }
 
 // Call this as the game goes on, to chalk up anything new.
 pub fn chalk_up(game: Game) {
   showing = showing_of(game) else return
-  if @saved.value.is_beaten_by(showing) {
-    for feat in @saved.value.new_feats(showing) { announce(feat.label) }
-    @saved.change(it => it.add(showing))
+  if not saving.records.is_beaten_by(showing) { return }
+  for feat in saving.records.new_feats(showing) {
+    toasts.show("Chalked up: {feat.label.lower_ascii()}", kind: :success, duration: 4s)
   }
 
-  gains_feat = @saved_points.value.gains_feat(showing) and not @saved_shared_feat.value
-  if @saved_points.value.is_beaten_by(showing) { @saved_points.change(it => it.add(showing)) }
-  if gains_feat {
-    announce(salt_to_pepper)
-    if not @saved_points.value.has_feat() { @saved_shared_feat.set(true) }
-  }
-}
-
-fn announce(feat: Str) {
-  toasts.show("Chalked up: {feat.lower_ascii()}", kind: :success, duration: 4s)
-}
-
-data Row { key label: Text, how: Text, is_done: Bool }
-
-live rows = rows_for(@saved.value, @saved_points.value.has_feat() or @saved_shared_feat.value)
-
-fn rows_for(records: Records, has_salt_to_pepper: Bool) -> List<Row> {
-  feats = Feat.all.map(it => Row { label: it.label, how: it.how, is_done: records.feats.has(it) })
-  how = "Score {salt_to_pepper_points} points in a game of Pepper."
-  feats + [Row { label: salt_to_pepper, how, is_done: has_salt_to_pepper }]
+  saving.add(showing)
 }
 
 pub view ChalkboardButton(on.open) {
@@ -58,7 +34,7 @@ pub view ChalkboardButton(on.open) {
     }
   >
     <Icon name={icons.list_checks}/>
-    <span class="done-count">"{@rows.count(row => row.is_done)}/{@rows.size}"</span>
+    <span class="done-count">"{Feat.all.count(is_done)}/{Feat.all.size}"</span>
   </button>
   if @is_open {
     <dialog.Dialog class="chalkboard" aria-label="Things to try" on.close={@is_open = false}>
@@ -86,12 +62,12 @@ view Chalkboard() {
     "own jumps."
   </p>
   <ul>
-    for feat in @rows {
-      <li class.done={feat.is_done}>
-        <Icon name={if feat.is_done { icons.square_check_big } else { icons.square }}/>
+    for feat in Feat.all {
+      <li class.done={is_done(feat)}>
+        <Icon name={if is_done(feat) { icons.square_check_big } else { icons.square }}/>
         <div>
           <strong>{feat.label}</strong>
-          if feat.is_done { <span class="sr-only">", done"</span> }
+          if is_done(feat) { <span class="sr-only">", done"</span> }
           <small>{feat.how}</small>
         </div>
       </li>

@@ -1,12 +1,12 @@
 // Changing ropes in the middle of a game, from the controls through to the count and the points.
 import math { tau }
+import ./by_rope { ByRope }
 import ./controls/controls { Controls }
 import ./cues { Cue }
 import ./game { Game, Mode }
 import ./physics/vector { Vec2 }
 import ./rope_kind { RopeKind }
 import ./rules/jumper { Doing }
-import ./shares { ByRope }
 
 // A game that's played by hand at 60 frames a second, with all that has been heard in it.
 data Session { game: Game, controls: Controls = Controls(), turns: F64 = 0.0, cues: List<Cue> = [] }

@@ -9,7 +9,7 @@ import ./physics/yard { Yard, tick_seconds }
 import ./rope_kind { RopeKind }
 import ./rules/memory { ticks_per_second }
 import ./rules/pepper { Pepper, points_after }
-import ./shares { Shares }
+import ./shares { Shares, is_shared_out }
 
 pub table Mode | label: Str {
   rhyme        | "Rhyme"
@@ -119,11 +119,23 @@ pub type Game {
   claim @point_shares.total() == @pepper.points
   claim every step in 1..@history.size {
     (was, now) = (@history[step - 1].skipping.tally.count, @history[step].skipping.tally.count)
-    @count_shares.past[step].follows(@count_shares.past[step - 1], now, now - was, @kinds[step])
+    is_shared_out(
+      @count_shares.past[step],
+      @count_shares.past[step - 1],
+      now,
+      now - was,
+      @kinds[step],
+    )
   }
   claim every step in 1..@history.size {
     (was, now) = (@scores[step - 1], @scores[step])
-    @point_shares.past[step].follows(@point_shares.past[step - 1], now, now - was, @kinds[step])
+    is_shared_out(
+      @point_shares.past[step],
+      @point_shares.past[step - 1],
+      now,
+      now - was,
+      @kinds[step],
+    )
   }
 
   // A game that keeps to one rope gives it all of the credit, and the other none.

@@ -19,11 +19,11 @@ test "counts earn their feats once, on the very jump" {
     expect records.feats.size == feat_count and not records.is_beaten_by(showing)
   }
 
-  expect records == Records { light_best: 101, feats: [:whole_rhyme, :hundred] }
+  expect records == Records { counts: ByRope { light: 101 }, feats: [:whole_rhyme, :hundred] }
 }
 
 test "48 points with either rope earn the seventh feat, and a worse game takes nothing away" {
-  var best = BestPoints {}
+  var records = Records { feats: [:whole_rhyme, :hundred] }
   (rope_kind, other) = each((RopeKind.heavy, RopeKind.light), (RopeKind.light, RopeKind.heavy))
   games = [(0, false, 0), (47, true, 47), (48, true, 48), (3, false, 48), (49, true, 49)]
   for (points, is_better, kept) in games {
@@ -34,15 +34,16 @@ test "48 points with either rope earn the seventh feat, and a worse game takes n
       points_by_rope: all_with(rope_kind, points),
     }
 
-    expect best.is_beaten_by(showing) == is_better and best.gains_feat(showing) == (points == 48)
-    best.add(showing)
-    expect best.with_rope(rope_kind) == kept and best.with_rope(other) == 0
-    expect best.has_feat() == (kept >= 48)
+    expect records.is_beaten_by(showing) == is_better
+    expect records.new_feats(showing).has(:salt_to_pepper) == (points == 48)
+    records.add(showing)
+    expect records.points.with_rope(rope_kind) == kept and records.points.with_rope(other) == 0
+    expect records.feats.has(:salt_to_pepper) == (kept >= 48)
   }
 }
 
 test "a count made with both ropes earns its feat, and each rope gets only its own share" {
-  var records = Records { heavy_best: 15, light_best: 3 }
+  var records = Records { counts: ByRope { heavy: 15, light: 3 } }
   records.add(Showing { best: 24, shape: none, best_by_rope: ByRope { heavy: 14, light: 10 } })
-  expect records == Records { heavy_best: 15, light_best: 10, feats: [:whole_rhyme] }
+  expect records == Records { counts: ByRope { heavy: 15, light: 10 }, feats: [:whole_rhyme] }
 }

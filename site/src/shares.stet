@@ -1,17 +1,18 @@
 // Splitting a count, or the points, between the ropes that it was made with.
+import ./by_rope { ByRope }
 import ./rope_kind { RopeKind }
-
-pub data ByRope { heavy: Size = 0, light: Size = 0 }
-
-pub fn ByRope.with_rope(self, kind: RopeKind) -> Int {
-  if kind == :heavy { @heavy } else { @light }
-}
 
 // The total has moved by `gain` to `total`, with this rope in hand. That rope gets the gain and the
 // other gets nothing, and a total of zero leaves neither with any.
-pub spec fn ByRope.follows(self, before: ByRope, total: Int, gain: Int, in_hand: RopeKind) -> Bool {
+pub spec fn is_shared_out(
+  now: ByRope,
+  before: ByRope,
+  total: Int,
+  gain: Int,
+  in_hand: RopeKind,
+) -> Bool {
   every kind: RopeKind {
-    @with_rope(kind)
+    now.with_rope(kind)
       == if total == 0 {
         0
       } else {
@@ -28,10 +29,13 @@ pub type Shares {
   pub readonly past: ProofOnly<List<ByRope>> = proof_only([ByRope {}]),
 }
   claim @past.size > 0 and @past[0] == ByRope {} and @past[@past.size - 1] == @now
+  claim @now.heavy + @now.light <= Size.largest()
 
   // A rope's best is the most that its own share has been.
-  claim every shares in @past { shares.heavy <= @best.heavy and shares.light <= @best.light }
-  claim @now.heavy <= @best.heavy and @now.light <= @best.light
+  claim every shares in @past {
+    0 <= shares.heavy <= @best.heavy and 0 <= shares.light <= @best.light
+  }
+  claim 0 <= @now.heavy <= @best.heavy and 0 <= @now.light <= @best.light
   claim any shares in @past { shares.heavy == @best.heavy }
   claim any shares in @past { shares.light == @best.light }
 
@@ -40,9 +44,9 @@ pub fn Shares.new() -> Shares { Shares {} }
 pub fn Shares.total(self) -> Int { @now.heavy + @now.light }
 
 // Call this at each step of a game, with a total that only ever falls to zero.
-pub fn Shares.follow(edit self, total: Int, in_hand: RopeKind) {
+pub fn Shares.follow(edit self, total: Size, in_hand: RopeKind) {
   proved require total == 0 or total >= @total()
-  claim @total() == total and @now.follows(old @now, total, total - old @total(), in_hand)
+  claim @total() == total and is_shared_out(@now, old @now, total, total - old @total(), in_hand)
   claim @past == old @past + [@now]
   claim @best.heavy == max(old @best.heavy, @now.heavy)
   claim @best.light == max(old @best.light, @now.light)
@@ -53,6 +57,6 @@ pub fn Shares.follow(edit self, total: Int, in_hand: RopeKind) {
     :light => ByRope { ..@now, light: total - @now.heavy }
   }
 
-  @best = ByRope { heavy: max(@best.heavy, @now.heavy), light: max(@best.light, @now.light) }
+  @best.raise_to(@now)
   @past = proof_only(@past + [@now])
 }
