@@ -1,50 +1,8 @@
 // Changing ropes in the middle of a game, from the controls through to the count and the points.
-import math { tau }
 import ./by_rope { ByRope }
-import ./controls/controls { Controls }
-import ./cues { Cue }
-import ./game { Game, Mode }
-import ./physics/vector { Vec2 }
+import ./game { Game }
 import ./rope_kind { RopeKind }
-import ./rules/jumper { Doing }
-
-// A game that's played by hand at 60 frames a second, with all that has been heard in it.
-data Session { game: Game, controls: Controls = Controls(), turns: F64 = 0.0, cues: List<Cue> = [] }
-
-fn Session.new(kind: RopeKind, mode: Mode) -> Session {
-  Session { game: Game(kind, false, mode: mode) }
-}
-
-fn other_than(kind: RopeKind) -> RopeKind {
-  if kind == :heavy { :light } else { :heavy }
-}
-
-fn Session.count(self) -> Int { @game.count() }
-fn Session.points(self) -> Int { @game.pepper.points }
-fn Session.call(self) -> Str { @game.pepper.call().label }
-fn Session.doing(self) -> Doing { @game.yard.skipping.jumper.doing }
-
-fn Session.choose(edit self, kind: RopeKind) { @game.choose_rope(edit @controls, kind) }
-fn Session.frame(edit self) { @cues.extend(@game.advance(edit @controls, 0.0, 1.0 / 60.0)) }
-
-fn Session.wait(edit self, frames: Int) {
-  for _ in 0..frames { @frame() }
-}
-
-fn Session.move(edit self, turns: F64) {
-  @turns += turns
-  @controls.circling.move_to(Vec2.at_angle(tau * @turns) * 70.0)
-}
-
-// One frame of circling.
-fn Session.circle(edit self, tempo: F64) {
-  @move(tempo / 60.0)
-  @frame()
-}
-
-fn Session.follow_to(edit self, points: Int) {
-  while @points() < points { @circle(@game.beat.tempo) }
-}
+import ./session { Session, other_than }
 
 fn Session.rest(edit self) {
   @controls.circling.lift()
@@ -53,9 +11,9 @@ fn Session.rest(edit self) {
 
 test "while she's waiting the ropes change at once, and her next jump carries the count on" {
   kind = each(RopeKind.all)
-  var session = Session(kind, :rhyme)
+  var session = Session.exact(kind)
   tempo = each(1.0, -1.0)
-  while session.count() < 10 { session.circle(tempo) }
+  while session.count() < 10 { session.circle_a_frame(tempo) }
   session.rest()
   (count, body) = (session.count(), session.game.yard.skipping.jumper.body())
   session.choose(other_than(kind))
@@ -69,16 +27,16 @@ test "while she's waiting the ropes change at once, and her next jump carries th
   // She watches three turns of the new ropes before she runs in.
   session.cues.clear()
   for _ in 0..180 {
-    session.circle(tempo)
+    session.circle_a_frame(tempo)
     expect session.doing() == :waiting and session.game.yard.shape() != :tangle
   }
 
-  while session.count() == count { session.circle(tempo) }
+  while session.count() == count { session.circle_a_frame(tempo) }
   expect session.cues.filter(cue => cue is not :slap(_)) == [:jump(count + 1)]
 }
 
 test "a change while she's waiting doesn't stop the taps" {
-  var session = Session(:heavy, :rhyme)
+  var session = Session.exact(:heavy)
   session.controls.tapping.tap()
   session.choose(:light)
   session.frame()
@@ -86,15 +44,15 @@ test "a change while she's waiting doesn't stop the taps" {
 }
 
 test "light cord takes 50 points on to Chili, which the beat eases up to, and then to Red hot" {
-  var session = Session(:heavy, :pepper)
+  var session = Session.exact(:heavy, mode: :pepper)
   session.follow_to(50)
   session.rest()
   expect session.call() == "Pepper"
   session.choose(:light)
   expect session.points() == 50 and session.call() == "Chili" and session.game.beat.tempo == 1.5
-  session.wait(60)
+  session.wait_frames(60)
   expect session.game.beat.tempo.is_near(1.6, 0.002)
-  session.wait(61)
+  session.wait_frames(61)
   expect session.game.beat.tempo == 1.7
   session.follow_to(59)
   expect session.call() == "Chili"
@@ -106,7 +64,7 @@ test "light cord takes 50 points on to Chili, which the beat eases up to, and th
 test "heavy rope drops the beat to Pepper at once, and leaves an earlier call alone" {
   (points, before, after, tempo) =
     each((62, "Red hot", "Pepper", 1.5), (18, "Mustard", "Mustard", 1.1))
-  var session = Session(:light, :pepper)
+  var session = Session.exact(:light, mode: :pepper)
   session.follow_to(points)
   session.rest()
   expect session.call() == before
@@ -114,13 +72,13 @@ test "heavy rope drops the beat to Pepper at once, and leaves an earlier call al
   expect session.points() == points and session.call() == after
   expect session.game.beat.tempo == tempo and not session.game.beat.is_rising()
   count = session.count()
-  while session.count() == count { session.circle(tempo) }
+  while session.count() == count { session.circle_a_frame(tempo) }
   expect session.points() == points + 1
 }
 
 // A game in which she's jumping to taps, `frames` after her tenth jump.
 fn tapped_to_ten(kind: RopeKind, frames: Int) -> Session {
-  var session = Session(kind, :rhyme), left = frames, frame = 0
+  var session = Session.exact(kind), left = frames, frame = 0
   while session.count() < 10 or left > 0 {
     if session.count() >= 10 { left -= 1 }
     if frame % 30 == 0 { session.controls.tapping.tap() }
@@ -159,24 +117,24 @@ test "a choice while she's jumping goes just as any other stop, until she's back
 test "choosing the ropes in hand again calls the change off, and she still hops out" {
   var session = tapped_to_ten(:heavy, 0)
   session.choose(:light)
-  session.wait(each(0, 10))
+  session.wait_frames(each(0, 10))
   expect session.doing().is_in_play()
   session.choose(:heavy)
-  session.wait(180)
+  session.wait_frames(180)
   expect session.doing() == :waiting and session.count() >= 10 and session.game.rope_kind == :heavy
 }
 
 // That's a choice by keyboard, or by a second finger, in mid-circle.
 test "she hops out even if the hand moves again before the next tick" {
-  var session = Session(:heavy, :rhyme)
-  while session.count() < 10 { session.circle(1.0) }
+  var session = Session.exact(:heavy)
+  while session.count() < 10 { session.circle_a_frame(1.0) }
   wanted = each(RopeKind.all)
   session.choose(:light)
   session.choose(wanted)
-  for _ in 0..2 { session.move(0.005) }
+  for _ in 0..2 { session.go_round(0.005) }
   expect not session.controls.is_stopped()
   for _ in 0..96 {
-    if session.doing().is_in_play() { session.circle(1.0) }
+    if session.doing().is_in_play() { session.circle_a_frame(1.0) }
   }
 
   expect session.doing() == :waiting and session.count() >= 10 and session.game.rope_kind == wanted
@@ -187,15 +145,15 @@ test "choosing the ropes that are already in hand does nothing at all" {
   before = copy session
   session.choose(:heavy)
   expect session.controls == before.controls
-  session.wait(20)
+  session.wait_frames(20)
   expect session.doing() is :jumping(_) and not session.game.yard.is_stopped
 }
 
 test "when she's caught, the ropes change once she has walked back to her place" {
-  var session = Session(:heavy, :pepper), frames = 0
+  var session = Session.exact(:heavy, mode: :pepper), frames = 0
   session.follow_to(15)
   while session.doing() != :tripped {
-    session.circle(if frames / 45 % 2 == 0 { -1.1 } else { 1.1 })
+    session.circle_a_frame(if frames / 45 % 2 == 0 { -1.1 } else { 1.1 })
     frames += 1
   }
 
@@ -211,30 +169,30 @@ test "when she's caught, the ropes change once she has walked back to her place"
 }
 
 test "a slip on the button, and back, costs heavy rope's best nothing and earns light cord none" {
-  var session = Session(:heavy, :rhyme)
-  while session.count() < 10 { session.circle(1.0) }
+  var session = Session.exact(:heavy)
+  while session.count() < 10 { session.circle_a_frame(1.0) }
   session.rest()
   session.choose(:light)
-  session.wait(30)
+  session.wait_frames(30)
   session.choose(:heavy)
-  while session.count() < 20 { session.circle(1.0) }
+  while session.count() < 20 { session.circle_a_frame(1.0) }
   expect session.game.count_shares.best == ByRope { heavy: 20, light: 0 }
 }
 
 test "one change of ropes isn't a tangle when the turning starts again, however soon" {
   set_time_limit(300s)
   (kind, tempo) = (each(RopeKind.all), each(0.8, -1.0, 1.4))
-  var session = Session(kind, :rhyme)
-  while session.count() < 10 { session.circle(tempo) }
+  var session = Session.exact(kind)
+  while session.count() < 10 { session.circle_a_frame(tempo) }
   session.choose(other_than(kind))
   for _ in 0..16 {
     var resumed = copy session
     for _ in 0..60 * 7 {
-      resumed.circle(tempo)
+      resumed.circle_a_frame(tempo)
       expect resumed.game.yard.shape() != :tangle
     }
 
     expect resumed.game.rope_kind == other_than(kind)
-    session.wait(7)
+    session.wait_frames(7)
   }
 }

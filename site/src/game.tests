@@ -1,6 +1,8 @@
 import math { tau }
 import ./physics/turning { scribble }
+import ./session { Session }
 
+// Plays a demonstration at this tempo, and returns what there was to hear.
 fn Game.play(edit self, edit controls: Controls, tempo: F64, frames: Int, rate: F64) -> List<Cue> {
   var cues = List<Cue>()
   for _ in 0..frames { cues.extend(@advance(edit controls, tempo, 1.0 / rate)) }
@@ -17,21 +19,21 @@ test "each jump is heard once, along with one slap" {
 }
 
 test "dropping the ropes on her is heard once, and resets the count" {
-  var game = Game(:heavy, false), controls = Controls()
-  var trips = 0
+  var session = Session(:heavy)
   for _ in 0..20 {
-    controls.tapping.tap()
-    _ = game.play(edit controls, 0.0, 27, 60.0)
+    session.controls.tapping.tap()
+    session.wait_frames(27)
   }
 
   // Hurrying all at once catches her before she can get out.
-  expect game.count() > 0
+  expect session.count() > 0
+  session.cues.clear()
   for _ in 0..10 {
-    controls.tapping.tap()
-    trips += game.play(edit controls, 0.0, 8, 60.0).count(cue => cue == :trip)
+    session.controls.tapping.tap()
+    session.wait_frames(8)
   }
 
-  expect trips == 1 and game.count() == 0
+  expect session.cues.count(cue => cue == :trip) == 1 and session.count() == 0
 }
 
 test "the game goes the same way on a slow screen and a fast one" {
@@ -42,67 +44,57 @@ test "the game goes the same way on a slow screen and a fast one" {
   expect slow_cues == fast_cues and slow.count() == fast.count() and slow.count() > 0
 }
 
-// A game that's played by circling a mouse, at 60 frames a second.
-data Mouse { game: Game, controls: Controls = Controls(), turns: F64 = 0.0 }
-
-fn Mouse.circle(edit self, tempo: F64) {
-  @turns += tempo / 60.0
-  @controls.circling.move_to(Vec2.at_angle(tau * @turns) * 70.0)
-  _ = @game.advance(edit @controls, 0.0, 1.0 / 60.0)
-}
-
 test "she doesn't run into ropes that stopped or turned back a third of a second ago" {
   set_time_limit(120s)
   (tempo, new_direction) = (each(0.7, 1.4), each(0.0, -1.0))
-  var mouse = Mouse { game: Game(each(RopeKind.heavy, RopeKind.light), false) }
-  var earlier = List<Mouse>()
-  while not mouse.game.yard.skipping.jumper.doing.is_in_play() {
-    earlier.push(copy mouse)
-    mouse.circle(tempo)
+  var session = Session.exact(each(RopeKind.heavy, RopeKind.light))
+  var earlier = List<Session>()
+  while not session.doing().is_in_play() {
+    earlier.push(copy session)
+    session.circle_a_frame(tempo)
   }
 
   for edit changed in earlier[earlier.size - 60..earlier.size - 20] {
     for _ in 0..90 {
-      changed.circle(tempo * new_direction)
-      expect changed.game.yard.skipping.jumper.doing == :waiting
+      changed.circle_a_frame(tempo * new_direction)
+      expect changed.doing() == :waiting
     }
   }
 }
 
 // Whether she gets through 20 seconds untouched, while the pointer follows `path`, a function of
 // time.
-fn is_never_touched(edit game: Game, path: fn(F64) -> Vec2) -> Bool {
-  var controls = Controls()
+fn is_never_touched(edit session: Session, path: fn(F64) -> Vec2) -> Bool {
   for frame in 0..60 * 20 {
-    controls.circling.move_to(path(F64(frame) / 60.0))
-    if game.advance(edit controls, 0.0, 1.0 / 60.0).has(:trip) { return false }
+    session.point_at(path(F64(frame) / 60.0))
+    session.frame()
   }
 
-  true
+  not session.cues.has(:trip)
 }
 
 test "she doesn't land on a slow, heavy rope that drags along the ground" {
-  var game = Game(:heavy, false)
-  expect is_never_touched(edit game, time => {
+  var session = Session.exact(:heavy)
+  expect is_never_touched(edit session, time => {
     Vec2 { x: 60.0 * (tau * 0.72 * time).cos(), y: 90.0 * (tau * 0.72 * time).sin() }
   })
 
-  expect game.count() > 15
+  expect session.count() > 15
 }
 
 // People draw ovals, and seldom upright ones. A tiny or a tall one can make too poor an arch
 // for her to try.
 test "a hand that keeps to one oval at one pace never gets her touched" {
   set_time_limit(300s)
-  var game = Game(each(RopeKind.heavy, RopeKind.light), false)
+  var session = Session.exact(each(RopeKind.heavy, RopeKind.light))
   (tempo, lean) = (each(0.61, -0.66, 0.72, -0.8, 1.3), each(-0.4, 0.0, 0.4))
   (width, height, is_good) =
     each((16.0, 11.0, false), (60.0, 120.0, false), (30.0, 30.0, true), (100.0, 60.0, true))
-  expect is_never_touched(edit game, time => {
+  expect is_never_touched(edit session, time => {
     Vec2 { x: width * (tau * tempo * time + lean).cos(), y: height * (tau * tempo * time).sin() }
   })
 
-  if is_good { expect game.count() > 10 }
+  if is_good { expect session.count() > 10 }
 }
 
 type Ending = got_out | caught | still_in
@@ -110,25 +102,25 @@ type Ending = got_out | caught | still_in
 // She's jumping at `from` turns a second, and the pace goes to `tempo` over `seconds`. This is how
 // that ends within two seconds more, when it begins at each of 60 frames in a row.
 fn endings(kind: RopeKind, tempo: F64, seconds: F64, from: F64 = 1.0) -> List<Ending> {
-  var mouse = Mouse { game: Game(kind, false) }
-  for _ in 0..600 { mouse.circle(from) }
+  var session = Session.exact(kind)
+  session.circle(from, 10.0)
   var found = List<Ending>()
   for _ in 0..60 {
-    found.push(ending_of(mouse, from, tempo, seconds))
-    mouse.circle(from)
+    found.push(ending_of(session, from, tempo, seconds))
+    session.circle_a_frame(from)
   }
 
   found
 }
 
-fn ending_of(take mouse: Mouse, from: F64, tempo: F64, seconds: F64) -> Ending {
-  before = mouse.game.count()
-  expect before > 0 and mouse.game.yard.skipping.jumper.doing is :jumping(_)
+fn ending_of(take session: Session, from: F64, tempo: F64, seconds: F64) -> Ending {
+  before = session.count()
+  expect before > 0 and session.doing() is :jumping(_)
   for frame in 0..(60.0 * (seconds + 2.0)).to_int_clamped() {
-    mouse.circle(from + (tempo - from) * min(F64(frame) / 60.0 / seconds, 1.0))
-    doing = mouse.game.yard.skipping.jumper.doing
+    session.circle_a_frame(from + (tempo - from) * min(F64(frame) / 60.0 / seconds, 1.0))
+    doing = session.doing()
     if doing.is_in_play() { continue }
-    expect if doing == :waiting { mouse.game.count() >= before } else { mouse.game.count() == 0 }
+    expect if doing == :waiting { session.count() >= before } else { session.count() == 0 }
     return if doing == :waiting { :got_out } else { :caught }
   }
 
@@ -182,20 +174,20 @@ test "she hops out untouched when a quick arch is hurried past its breaking pace
 }
 
 test "a hurried arch breaks as soon as she's out of it" {
-  var mouse = Mouse { game: Game(:heavy, false) }
-  for _ in 0..600 { mouse.circle(1.5) }
-  expect mouse.game.yard.skipping.jumper.doing is :jumping(_)
-  for _ in 0..150 { mouse.circle(1.9) }
-  expect mouse.game.yard.shape() == :double_loop and mouse.game.count() > 0
+  var session = Session.exact(:heavy)
+  session.circle(1.5, 10.0)
+  expect session.doing() is :jumping(_)
+  session.circle(1.9, 2.5)
+  expect session.game.yard.shape() == :double_loop and session.count() > 0
 }
 
 // The shapes that heavy rope holds while the pointer follows `path`, a function of time.
 fn shapes_held(seconds: Int, path: fn(F64) -> Vec2) -> Set<Shape> {
-  var game = Game(:heavy, false), controls = Controls(), held = Set<Shape>()
+  var session = Session.exact(:heavy), held = Set<Shape>()
   for frame in 0..60 * seconds {
-    controls.circling.move_to(path(F64(frame) / 60.0) * 90.0)
-    _ = game.advance(edit controls, 0.0, 1.0 / 60.0)
-    if game.held_shape() is some(shape) { held.add(shape) }
+    session.point_at(path(F64(frame) / 60.0) * 90.0)
+    session.frame()
+    if session.game.held_shape() is some(shape) { held.add(shape) }
   }
 
   held
@@ -228,13 +220,13 @@ test "changing direction again and again makes a tangle" {
 // The keys only turn one way, so a player with no pointer has to stop and start.
 test "tapping in short bursts makes a tangle" {
   set_time_limit(120s)
-  var game = Game(:heavy, false), controls = Controls(), held = Set<Shape>()
+  var session = Session(:heavy), held = Set<Shape>()
   (beat, first_pause) = (each(22, 28, 34), each(70, 90))
   for burst in 0..15 {
     for frame in 0..beat * (3 + burst % 4) + first_pause + burst * 3 {
-      if frame % beat == 0 and frame <= beat * (3 + burst % 4) { controls.tapping.tap() }
-      _ = game.advance(edit controls, 0.0, 1.0 / 60.0)
-      if game.held_shape() is some(shape) { held.add(shape) }
+      if frame % beat == 0 and frame <= beat * (3 + burst % 4) { session.controls.tapping.tap() }
+      session.frame()
+      if session.game.held_shape() is some(shape) { held.add(shape) }
     }
   }
 

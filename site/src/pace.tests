@@ -13,7 +13,7 @@ fn Session.hold(edit self, tempo: F64, seconds: F64) {
   @circle(tempo, 3.0)
   for _ in 0..@frames_in(seconds - 3.0) {
     expect @needle().is_near(tempo.abs(), 0.05)
-    @move(tempo)
+    @circle_a_frame(tempo)
   }
 }
 
@@ -21,15 +21,15 @@ test "an oval that's too fast for Salt reads too fast, and one at Salt reads rig
   var fast = Session { ..Session(:heavy, mode: :pepper), radii: Vec2 { x: 35.0, y: 20.0 } }
   var right = copy fast
   fast.hold(1.05, 20.0)
-  expect fast.game.count() > 20 and fast.game.best_points == 0
+  expect fast.count() > 20 and fast.game.best_points == 0
 
   right.hold(0.9, 5.0)
-  while right.game.count() < 12 {
+  while right.count() < 12 {
     expect right.needle().to_fixed(1) == "0.9" and not right.remarks.has(:tripped)
-    right.move(0.9)
+    right.circle_a_frame(0.9)
   }
 
-  expect right.game.pepper.points == 12
+  expect right.points() == 12
 }
 
 test "an oval reads right, and breaks into two loops where a circle does" {
@@ -38,7 +38,7 @@ test "an oval reads right, and breaks into two loops where a circle does" {
   var arch = Session { ..Session(:heavy), radii }
   var hurried = copy arch
   arch.hold(1.5 * direction, 10.0)
-  expect arch.doing() is :jumping(_) and arch.game.count() > 10
+  expect arch.doing() is :jumping(_) and arch.count() > 10
 
   hurried.hold(1.85 * direction, 10.0)
   expect hurried.game.yard.shape() == :double_loop and not hurried.remarks.has(:running_in)
@@ -67,9 +67,9 @@ test "any fair oval that the needle shows well inside the paces that score does 
     tempo = (call.tempo() + between(edit rng, -0.04, 0.04)) * direction
     start = session.game.seconds
     session.hold(tempo, 3.1)
-    while session.game.pepper.points < call.from_points + 12 {
+    while session.points() < call.from_points + 12 {
       expect session.game.pepper.advice is none and session.game.seconds < start + 20.0
-      session.move(tempo)
+      session.circle_a_frame(tempo)
     }
 
     session.controls.stop()
@@ -101,7 +101,7 @@ fn Session.settle_into(edit self, shape: Shape, tempo: F64, seconds: F64) {
   @circle(tempo, 3.0)
   for _ in 0..@frames_in(seconds - 3.0) {
     expect @game.yard.shape() == shape
-    @move(tempo)
+    @circle_a_frame(tempo)
   }
 }
 
@@ -158,7 +158,7 @@ test "near a border between two zones, a steady pointer or steady taps don't mak
       beat = beat.floor_mod(1.0)
       session.frame()
     } else {
-      session.move(tempo)
+      session.circle_a_frame(tempo)
     }
 
     shape = session.game.yard.shape()

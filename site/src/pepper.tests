@@ -1,79 +1,33 @@
 // Whole games of Pepper, from the controls through to the points.
-import math { tau }
 import ./controls/controls { Controls }
-import ./cues { Cue }
 import ./game { Game, Mode }
-import ./physics/vector { Vec2 }
 import ./rope_kind { RopeKind }
-import ./rules/jumper { Doing }
+import ./session { Session, Way }
 
-// A game that's played by hand.
-data Session {
-  game: Game,
-  controls: Controls = Controls(),
-  frame_rate: F64 = 60.0,
-  turns: F64 = 0.0,
-}
-
-fn Session.new(kind: RopeKind) -> Session { Session { game: Game(kind, false, mode: :pepper) } }
-
-fn Session.points(self) -> Int { @game.pepper.points }
-fn Session.call(self) -> Str { @game.pepper.call().label }
 fn Session.word(self) -> Str { @game.pepper.advice?.word else "" }
 
-fn Session.doing(self) -> Doing { @game.yard.skipping.jumper.doing }
-
-fn Session.frame(edit self) -> List<Cue> { @game.advance(edit @controls, 0.0, 1.0 / @frame_rate) }
-
-fn Session.wait(edit self, seconds: F64) {
-  for _ in 0..(seconds * @frame_rate).round().to_int_clamped() { _ = @frame() }
-}
-
-// One frame of circling. A mouse reports whole pixels.
-fn Session.circle(edit self, tempo: F64) {
-  @turns += tempo / @frame_rate
-  place = Vec2.at_angle(tau * @turns) * 70.0
-  @controls.circling.move_to(Vec2 { x: place.x.round(), y: place.y.round() })
-  _ = @frame()
-}
-
-type Way = clockwise | counterclockwise | taps
-
-// One frame of following the beat.
-fn Session.follow(edit self, way: Way) {
-  match way {
-    :clockwise => @circle(@game.beat.tempo)
-    :counterclockwise => @circle(-@game.beat.tempo)
-    :taps => if @frame().has(:pulse) { @controls.tapping.tap() }
-  }
-}
-
-fn Session.follow_to(edit self, points: Int, way: Way) {
-  while @points() < points { @follow(way) }
-}
-
 test "a hand that keeps to Salt scores 12, and is told to go faster at each jump after that" {
-  var session = Session(:heavy)
+  var session = Session(:heavy, mode: :pepper)
   tempo = each(0.9, -0.9)
   for _ in 0..60 * 30 {
-    session.circle(tempo)
-    count = session.game.count()
+    session.circle_a_frame(tempo)
+    count = session.count()
     expect session.points() == min(count, 12)
     expect session.call() == if count < 12 { "Salt" } else { "Mustard" }
     expect session.word() == if count <= 12 { "" } else { "Faster" }
   }
 
-  expect session.game.count() > 40 and session.game.best_points == 12
+  expect session.count() > 40 and session.game.best_points == 12
 }
 
 test "ten jumps near the called pace are ten points, and ten further from it are none" {
-  var session = Session(each(RopeKind.heavy, RopeKind.light))
+  var session = Session(each(RopeKind.heavy, RopeKind.light), mode: :pepper)
   (tempo, points, word) =
     each((0.8, 0, "Faster"), (0.85, 10, ""), (0.95, 10, ""), (1.0, 0, "Slower"))
   direction = each(1.0, -1.0)
-  while session.game.count() < 10 {
-    session.circle(tempo * direction)
-    expect session.word() == if session.game.count() == 0 { "" } else { word }
+  while session.count() < 10 {
+    session.circle_a_frame(tempo * direction)
+    expect session.word() == if session.count() == 0 { "" } else { word }
   }
 
   expect session.points() == points
@@ -81,14 +35,14 @@ test "ten jumps near the called pace are ten points, and ten further from it are
 
 test "the ropes and the jumper do just the same in Rhyme, which has no points" {
   kind = each(RopeKind.heavy, RopeKind.light)
-  var pepper = Session(kind), rhyme = Session { game: Game(kind, false) }
+  var pepper = Session(kind, mode: :pepper), rhyme = Session(kind)
   for frame in 0..60 * 25 {
     tempo = if frame < 60 * 20 { 0.9 } else { -0.9 }
-    pepper.circle(tempo)
-    rhyme.circle(tempo)
+    pepper.circle_a_frame(tempo)
+    rhyme.circle_a_frame(tempo)
     expect pepper.game.yard.first.points() == rhyme.game.yard.first.points()
     expect pepper.game.yard.skipping.jumper.body() == rhyme.game.yard.skipping.jumper.body()
-    expect pepper.game.count() == rhyme.game.count()
+    expect pepper.count() == rhyme.count()
   }
 
   expect pepper.game.best_points == 12 and rhyme.game.best_points == 0
@@ -97,13 +51,13 @@ test "the ropes and the jumper do just the same in Rhyme, which has no points" {
 test "a hand that follows the beat takes her through every call without her leaving" {
   set_time_limit(300s)
   (kind, way) = (each(RopeKind.heavy, RopeKind.light), each(Way.all))
-  var session = Session { ..Session(kind), frame_rate: each(30.0, 60.0, 144.0) }
+  var session = Session { ..Session(kind, mode: :pepper), frame_rate: each(30.0, 60.0, 144.0) }
   var calls = List<(Int, Text)>(), has_run_in = false
 
   // The hand can start anywhere in the beat's turn.
   session.wait(each(0.0, 0.3, 0.7))
   while session.game.seconds < 60.0 {
-    session.follow(way)
+    session.follow_a_frame(way)
     is_in = session.doing() is :running_in(_) | :jumping(_)
     expect is_in or (session.doing() == :waiting and not has_run_in)
     has_run_in = is_in
@@ -119,36 +73,36 @@ test "a hand that follows the beat takes her through every call without her leav
 test "a rest keeps the points and the call, and they go on from there" {
   set_time_limit(120s)
   (kind, way) = (each(RopeKind.heavy, RopeKind.light), each(Way.all))
-  var session = Session(kind)
+  var session = Session(kind, mode: :pepper)
   points = each(18, 42, 66)
-  session.follow_to(points, way)
+  session.follow_to(points, way: way)
 
   // From the later of these moments, she has one more rope to jump on her way out.
-  count = session.game.count()
-  for _ in 0..each(0, 10) { session.follow(way) }
+  count = session.count()
+  for _ in 0..each(0, 10) { session.follow_a_frame(way) }
   session.controls.stop()
   call: Text = session.call()
   for _ in 0..60 * 4 {
-    _ = session.frame()
+    session.frame()
     expect session.points() == points and session.word() == ""
   }
 
-  expect session.doing() == :waiting and session.game.count() >= count and session.call() == call
-  while session.points() == points { session.follow(way) }
+  expect session.doing() == :waiting and session.count() >= count and session.call() == call
+  while session.points() == points { session.follow_a_frame(way) }
   expect session.points() == points + 1
 }
 
 test "a touch takes the points, the call and the beat straight back to Salt, and leaves the best" {
-  var session = Session(:heavy)
-  session.follow_to(15, :clockwise)
+  var session = Session(:heavy, mode: :pepper)
+  session.follow_to(15)
   var highest = 0, frames = 0
   while session.doing() != :tripped {
     highest = max(highest, session.points())
-    session.circle(if frames / 45 % 2 == 0 { -1.1 } else { 1.1 })
+    session.circle_a_frame(if frames / 45 % 2 == 0 { -1.1 } else { 1.1 })
     frames += 1
   }
 
-  expect session.game.count() == 0 and session.points() == 0 and session.call() == "Salt"
+  expect session.count() == 0 and session.points() == 0 and session.call() == "Salt"
   expect session.game.beat.tempo == 0.9 and session.game.best_points == highest >= 15
 }
 
@@ -160,9 +114,9 @@ test "a demonstration follows the beat, whatever pace its dot was left at" {
 
 test "each pulse of the beat is heard, even with the hand at rest, and Rhyme has none" {
   (mode, pulses) = each((Mode.pepper, 18), (Mode.rhyme, 0))
-  var session = Session { game: Game(:heavy, false, mode: mode) }, heard = 0
-  for _ in 0..605 { heard += session.frame().count(cue => cue == :pulse) }
-  expect heard == pulses
+  var session = Session(:heavy, mode: mode)
+  session.wait_frames(605)
+  expect session.cues.count(cue => cue == :pulse) == pulses
 }
 
 // The rhyme has her turn her back, and put her hands above her head.

@@ -6,21 +6,21 @@ import ./session { Session }
 test "she gets out with her count when the taps end, and adds to it when they begin again" {
   var session = Session(:heavy)
   session.tap(30, 0.5)
-  at_last_tap = session.game.count()
+  at_last_tap = session.count()
   session.wait(5.0)
-  kept = session.game.count()
+  kept = session.count()
   expect session.doing() == :waiting and not session.remarks.has(:tripped)
   expect kept >= at_last_tap > 15
 
   session.wait(10.0)
-  expect session.game.count() == kept
+  expect session.count() == kept
   for frame in 0..session.frames_in(8.0) {
     if frame % 30 == 0 { session.controls.tapping.tap() }
     session.frame()
-    if session.game.count() != kept { break }
+    if session.count() != kept { break }
   }
 
-  expect session.game.count() == kept + 1
+  expect session.count() == kept + 1
 }
 
 // Copies of a session that goes on circling, at evenly spaced moments of its next turn.
@@ -30,7 +30,7 @@ fn moments_of_a_turn(take session: Session, tempo: F64, count: Int) -> List<Sess
   for _ in 0..count {
     moments.push(Session { ..session, frame_rate })
     session.frame_rate = 60.0 * tempo.abs()
-    for _ in 0..60 / count { session.move(tempo) }
+    for _ in 0..60 / count { session.circle_a_frame(tempo) }
   }
 
   moments
@@ -38,11 +38,11 @@ fn moments_of_a_turn(take session: Session, tempo: F64, count: Int) -> List<Sess
 
 // The hand has stopped, and stays so. She has to end up in her place, with her count or with none.
 fn gets_out(take session: Session) -> Bool {
-  before = session.game.count()
+  before = session.count()
   session.wait(4.0)
   expect not session.doing().is_in_play() and not session.has_named_a_tangle()
   is_caught = session.remarks.has(:tripped)
-  expect if is_caught { session.game.count() == 0 } else { session.game.count() >= before }
+  expect if is_caught { session.count() == 0 } else { session.count() >= before }
   not is_caught
 }
 
@@ -63,7 +63,7 @@ test "however and whenever a steady pointer stops, she nearly always gets out wi
   session.circle(tempo, 10.0)
   var moments = moments_of_a_turn(session, tempo, 60), escapes = 0
   for edit moment in moments {
-    expect moment.doing() is :jumping(_) and moment.game.count() > 0
+    expect moment.doing() is :jumping(_) and moment.count() > 0
     moment.stop(how, tempo)
     if gets_out(moment) { escapes += 1 }
   }
@@ -96,7 +96,7 @@ test "whatever their beat, she nearly always gets out with her count when the ta
     var session = Session(kind)
     session.tap(20, F64(frames_apart) / 60.0)
     for _ in 0..2 {
-      expect session.doing() is :jumping(_) and session.game.count() > 0
+      expect session.doing() is :jumping(_) and session.count() > 0
       if gets_out(session) { escapes += 1 }
       session.wait(F64(frames_apart) / 60.0)
       session.controls.tapping.tap()
@@ -124,7 +124,7 @@ test "she gets out if the hand stops at any point of her run in" {
   set_time_limit(300s)
   var session = Session(each(RopeKind.heavy, RopeKind.light))
   tempo = each(0.7, 1.0, 1.5)
-  while not session.doing().is_in_play() { session.move(tempo) }
+  while not session.doing().is_in_play() { session.circle_a_frame(tempo) }
   while session.doing() is :running_in(_) {
     expect gets_out(session)
     session.circle(tempo, 0.05)
@@ -137,21 +137,21 @@ fn Session.hand(self) -> Vec2 { @game.yard.hand.offset }
 test "the turners keep up the swing and her jumps count, just until she's out" {
   var session = Session(each(RopeKind.heavy, RopeKind.light))
   tempo = each(0.7, -1.5)
-  while not session.doing().is_in_play() { session.move(tempo) }
+  while not session.doing().is_in_play() { session.circle_a_frame(tempo) }
   var steady = copy session
   session.controls.circling.lift()
   while session.doing().is_in_play() {
     expect (session.hand() - steady.hand()).length() < 0.25
     session.frame()
-    steady.move(tempo)
+    steady.circle_a_frame(tempo)
   }
 
-  kept = session.game.count()
+  kept = session.count()
   session.remarks = Set()
   session.wait(0.5)
   expect kept > 0 and session.game.yard.hand.effort() < 0.1
   session.wait(20.0)
-  expect session.game.count() == kept and session.doing() == :waiting
+  expect session.count() == kept and session.doing() == :waiting
   expect session.remarks.all(remark => remark is :leaving | :start_turning)
 }
 
@@ -189,17 +189,17 @@ test "a hand that starts again is answered at once, and she still leaves" {
   session.circle(1.0, 10.0)
   var moments = moments_of_a_turn(session, 1.0, 20)
   for edit moment in moments {
-    before = moment.game.count()
+    before = moment.count()
     moment.wait(0.5)
     moment.circle(new_tempo, 0.15)
     for _ in 0..60 {
       was = copy moment.hand()
-      moment.move(new_tempo)
+      moment.circle_a_frame(new_tempo)
       expect was.cross(moment.hand()) * new_tempo > 0.0
     }
 
     expect not moment.doing().is_in_play()
-    count = moment.game.count()
+    count = moment.count()
     expect if moment.remarks.has(:tripped) { count == 0 } else { count >= before }
   }
 }
@@ -276,7 +276,7 @@ test "small, slow circles are never a stop, on any screen" {
     radii: Vec2 { x: radius, y: radius },
   }
 
-  expect stays_in(session, (edit it, _) => it.move(tempo))
+  expect stays_in(session, (edit it, _) => it.circle_a_frame(tempo))
 }
 
 test "slow taps are never a stop" {

@@ -2,27 +2,27 @@
 import math { pi }
 import random { Rng }
 import ./physics/vector { Vec2 }
-import ./session { Session, between, either_way }
+import ./session { Session, between, either_way, other_than }
 
 test "coming in from the button and circling one way isn't a tangle, and she runs in" {
   var session = Session { ..Session(:heavy), radii: Vec2 { x: 140.0, y: 140.0 }, turns: 0.25 }
   session.wait(1.0)
   session.come_in_from(Vec2 { x: 400.0, y: 190.0 }, 0.3)
   session.circle(-1.0, 10.0)
-  expect not session.has_named_a_tangle() and session.game.count() > 0
+  expect not session.has_named_a_tangle() and session.count() > 0
 }
 
 test "coming back after changing ropes isn't a tangle, and she carries on from her count" {
   var session = Session(:heavy)
   session.circle(1.0, 8.0)
   session.wait(3.0)
-  kept = session.game.count()
-  session.game.choose_rope(edit session.controls, :light)
+  kept = session.count()
+  session.choose(:light)
   session.wait(1.0)
   session.come_in_from(Vec2 { x: -100.0, y: 190.0 }, 0.3)
   session.circle(1.0, 10.0)
   expect not session.has_named_a_tangle() and not session.remarks.has(:tripped)
-  expect session.game.count() > kept > 0
+  expect session.count() > kept > 0
 }
 
 fn anywhere(edit rng: Rng, pixels: F64) -> Vec2 {
@@ -51,9 +51,7 @@ fn Session.live_through(edit self, past: Past, tempo: F64) {
   }
 
   if past == :bursts_long_ago { @wait(6.0) }
-  if past == :a_change_of_ropes {
-    @game.choose_rope(edit @controls, if @game.rope_kind == :heavy { :light } else { :heavy })
-  }
+  if past == :a_change_of_ropes { @choose(other_than(@game.rope_kind)) }
 }
 
 // Each of these ends before she could be tripped, as a trip's twist may be a tangle.
@@ -81,7 +79,7 @@ test "a twist that comes of such a start is shaken out, so there's an arch withi
 // Whether the ropes are held in a tangle for long enough to earn the feat, in this much circling.
 fn Session.earns_a_tangle(edit self, tempo: F64, seconds: F64) -> Bool {
   for _ in 0..@frames_in(seconds) {
-    @move(tempo)
+    @circle_a_frame(tempo)
     if @game.held_shape() == :tangle { return true }
   }
 

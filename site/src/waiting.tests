@@ -5,12 +5,12 @@ test "she keeps her count when the ropes start again the other way, after any sh
   set_time_limit(120s)
   var session = Session(:heavy)
   session.circle(-1.6, 8.0)
-  for _ in 0..70 { session.frame() }
-  expect session.doing() == :waiting and session.game.count() == 14
+  session.wait_frames(70)
+  expect session.doing() == :waiting and session.count() == 14
   for _ in 70..=130 {
     var resumed = copy session
     resumed.circle(1.6, 3.0)
-    expect resumed.game.count() >= 14 and not resumed.remarks.has(:tripped)
+    expect resumed.count() >= 14 and not resumed.remarks.has(:tripped)
     session.frame()
   }
 }
