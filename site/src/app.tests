@@ -1,5 +1,5 @@
 import test_tabs { becomes_true, css, open_blank_tab, role, wait }
-import ./playing { circle, count_on, open_page, tap_keys, yard }
+import ./page_helpers { circle, count_on, open_page, overlapping, tap_keys, yard }
 
 with test_tabs
 
@@ -119,10 +119,9 @@ test "the controls fit on a small screen, and the words don't cover each other" 
   wait(7s)
   expect not tab.overflows_horizontally(css("html, .bar, .reading"))
   boxes = tab.bounding_boxes(css("h1, .score, .rhyme, .hint, .gauge, .segmented, .actions"))
-  expect boxes.size == 8
-  for i, box in boxes {
+  expect boxes.size == 8 and overlapping(boxes) == []
+  for box in boxes {
     expect box.x >= 0.0 and box.x + box.width <= F64(width) and box.y + box.height <= F64(height)
-    expect not boxes[..i].any(other => other.overlaps(box))
   }
 }
 

@@ -1,11 +1,12 @@
 import math { tau }
 import test_tabs { BrowserTab, becomes_true, css, wait }
-import ./playing { count_on, mark_on, open_page, points_on, tap_keys, tap_to_the_beat }
+import ./page_helpers {
+  announcement, count_on, mark_on, open_page, points_on, tap_keys, tap_to_the_beat,
+}
 
 with test_tabs
 
 fn call_on(tab: BrowserTab) -> List<Text> { tab.texts(css(".call, .points, .advice")) }
-fn announcement(tab: BrowserTab) -> Text { tab.texts(css("[aria-live].announcement"))[0] }
 
 test "the page opens on Rhyme, and a mouse, a finger or a key changes to a new game of Pepper" {
   set_time_limit(120s)

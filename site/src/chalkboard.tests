@@ -1,9 +1,7 @@
 import test_tabs { BrowserTab, becomes_true, css, wait }
-import ./playing { circle, count_on, open_page, points_on, tap_keys, tap_to_the_beat }
+import ./page_helpers { best_on, circle, count_on, open_page, points_on, tap_keys, tap_to_the_beat }
 
 with test_tabs
-
-fn best_on(tab: BrowserTab) -> List<Text> { tab.texts(css(".best")) }
 
 // Opens the page with each of these texts saved under its key.
 fn open_with(saved: [(Str, Str)]) -> BrowserTab {
@@ -16,10 +14,10 @@ fn open_with(saved: [(Str, Str)]) -> BrowserTab {
 test "a demonstration sets no records" {
   tab = open_page()
   wait(7s)
-  expect count_on(tab) > 0 and best_on(tab) == ["Demonstration"]
+  expect count_on(tab) > 0 and best_on(tab) == "Demonstration"
   tab.click("Take the ropes")
   wait(1s)
-  expect best_on(tab) == ["Your best: 0"] and tab.texts(css(".done-count")) == ["0/7"]
+  expect best_on(tab) == "Your best: 0" and tab.texts(css(".done-count")) == ["0/7"]
 }
 
 test "a touch resets the count but not the best, which is kept for that rope after a reload" {
@@ -27,7 +25,7 @@ test "a touch resets the count but not the best, which is kept for that rope aft
   tab = open_page()
   tap_keys(tab, 450ms, 20)
   reached = count_on(tab)
-  expect reached > 5 and best_on(tab) == ["Your best: {reached}"]
+  expect reached > 5 and best_on(tab) == "Your best: {reached}"
 
   // A sudden rush may give her more jumps before it trips her.
   var best = reached
@@ -36,13 +34,13 @@ test "a touch resets the count but not the best, which is kept for that rope aft
     best = max(best, count_on(tab))
   }
 
-  expect count_on(tab) == 0 and best_on(tab) == ["Your best: {best}"]
+  expect count_on(tab) == 0 and best_on(tab) == "Your best: {best}"
 
   tab.reload()
   tab.click("Take the ropes")
-  expect best_on(tab) == ["Your best: {best}"]
+  expect best_on(tab) == "Your best: {best}"
   tab.click("Light cord")
-  expect best_on(tab) == ["Your best: 0"]
+  expect best_on(tab) == "Your best: 0"
   tab.click("Chalkboard")
   expect tab.texts(css(".bests")) == ["Your best is {best} with heavy rope, and 0 with light cord."]
 }
@@ -147,7 +145,7 @@ test "saved records that can't be read don't stop the game" {
   text = each("not a record", `{"heavy_best":30,"light_best":0,"feats":["salt_to_pepper"]}`)
   tab = open_with([("records", text)])
   tab.click("Take the ropes")
-  expect best_on(tab) == ["Your best: 0"]
+  expect best_on(tab) == "Your best: 0"
 }
 
 fn best_points_on(tab: BrowserTab) -> List<Text> { tab.texts(css(".to-beat")) }
@@ -159,9 +157,9 @@ test "records from before Pepper are kept, and a game of Rhyme scores no points"
   set_time_limit(300s)
   tab = open_with([("records", old_records)])
   tab.click("Take the ropes")
-  expect best_on(tab) == ["Your best: 30"] and tab.texts(css(".done-count")) == ["2/7"]
+  expect best_on(tab) == "Your best: 30" and tab.texts(css(".done-count")) == ["2/7"]
   while count_on(tab) < 40 { tap_keys(tab, 556ms, 1) }
-  expect best_on(tab) == ["Your best: {count_on(tab)}"]
+  expect best_on(tab) == "Your best: {count_on(tab)}"
   tab.click("Pepper")
   expect best_points_on(tab) == ["Best: 0"] and tab.stored_keys(:local) == ["records"]
 }

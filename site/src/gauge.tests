@@ -1,6 +1,6 @@
 import test_tabs { BoundingBox, BrowserTab, becomes_true, css, wait }
 import ./physics/vector { Vec2 }
-import ./playing { circle, count_on, open_page }
+import ./page_helpers { circle, count_on, open_page }
 import ./rules/pepper { Call }
 
 with test_tabs

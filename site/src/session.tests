@@ -117,7 +117,9 @@ pub fn Session.circle(edit self, tempo: F64, seconds: F64) {
 
 pub fn Session.wind_down(edit self, tempo: F64, seconds: F64) {
   frames = @frames_in(seconds)
-  for frame in 0..frames { @circle_a_frame(tempo * (1.0 - (F64(frame) + 0.5) / F64(frames))) }
+  for frame in 0..frames {
+    @circle_a_frame(tempo * (1.0 - (F64(frame) + 0.5) / F64(frames)))
+  }
 }
 
 pub fn Session.head_for(edit self, point: Vec2, seconds: F64) {

@@ -5,7 +5,7 @@ import test_tabs {
 import ./game { Game }
 import ./physics/vector { Vec3 }
 import ./picture/cast
-import ./playing { circle, count_on, open_page, tap_keys, yard }
+import ./page_helpers { circle, count_on, open_page, overlapping, tap_keys, yard }
 
 with test_tabs
 
@@ -116,11 +116,11 @@ test "all of Pepper can be seen, and none of it covers a child or a control" {
   tab.click("Pepper")
   expect becomes_true(20s, () => tab.is_visible("Faster"))
   feet = places_for_feet()
-  ticket = [(900, 600), (390, 800), (800, 380)]
+  wide_tall_and_short = [(900, 600), (390, 800), (800, 380)]
   phones = [(320, 568), (360, 640), (375, 553), (390, 740), (568, 320), (667, 375), (844, 390)]
   others = [(700, 500), (720, 560), (768, 1024), (880, 700), (1100, 500), (1920, 1080)]
   tab.set_frame_rate(1)
-  for (width, height) in ticket[..] + phones + others {
+  for (width, height) in wide_tall_and_short[..] + phones + others {
     tab.resize(width, height)
     (camera, caller) = (camera_of(tab), tab.bounding_box(css(".caller")))
     expect not feet.any(foot => box_above(camera, foot).overlaps(caller))
@@ -130,9 +130,9 @@ test "all of Pepper can be seen, and none of it covers a child or a control" {
 
     boxes = tab.bounding_boxes(css(".caller, .score, .hint, .gauge, .segmented, .actions"))
     expect boxes.size == 7 and not tab.overflows_horizontally(css("html, .bar, .segmented"))
-    for i, box in boxes {
+    expect overlapping(boxes) == []
+    for box in boxes {
       expect is_inside(box, BoundingBox { x: 0.0, y: 0.0, width: F64(width), height: F64(height) })
-      expect not boxes[..i].any(other => other.overlaps(box))
     }
 
     // On a small, upright screen it takes the title's place.

@@ -1,6 +1,6 @@
 // What can be read in a window of each size.
 import test_tabs { BoundingBox, BrowserTab, becomes_true, css }
-import ./playing { count_on, open_page, tap_keys }
+import ./page_helpers { count_on, open_page, overlapping, tap_keys }
 import ./rules/pepper { Call }
 
 with test_tabs
@@ -15,8 +15,8 @@ fn faults_at(tab: BrowserTab, width: Int, height: Int) -> List<Text> {
   tab.resize(width, height)
   var faults = List<Text>()
   for boxes in [tab.bounding_boxes(panels), tab.bounding_boxes(words)] {
-    for i, box in boxes {
-      if boxes[..i].any(other => other.overlaps(box)) { faults.push("an overlap at {box}") }
+    for box in overlapping(boxes) { faults.push("an overlap at {box}") }
+    for box in boxes {
       if not (0.0 <= box.x <= F64(width) - box.width and 0.0 <= box.y <= F64(height) - box.height) {
         faults.push("off the screen at {box}")
       }

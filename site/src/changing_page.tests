@@ -1,6 +1,8 @@
-// Changing ropes, as the page shows it.
+// Changing ropes, as the page shows it. changing.tests has what it does to the game.
 import test_tabs { BrowserTab, becomes_true, css, wait }
-import ./playing { circle, count_on, open_page, points_on, tap_keys, tap_to_the_beat }
+import ./page_helpers {
+  announcement, best_on, circle, count_on, open_page, points_on, tap_keys, tap_to_the_beat,
+}
 
 with test_tabs
 
@@ -16,8 +18,6 @@ fn open_as_old_hand() -> BrowserTab {
 }
 
 fn choices_on(tab: BrowserTab) -> List<Text> { tab.texts(css(".segmented [aria-pressed=true]")) }
-fn best_on(tab: BrowserTab) -> Text { tab.texts(css(".best"))[0] }
-fn announcement(tab: BrowserTab) -> Text { tab.texts(css(".announcement"))[0] }
 fn zone_for_jumping(tab: BrowserTab) -> Text? { tab.attribute(css(".zone.arch"), "style") }
 
 fn rest(tab: BrowserTab) {

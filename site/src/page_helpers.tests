@@ -1,6 +1,6 @@
-// Helpers that play the page as a person would.
+// Helpers that play the page as a person would, and read what it shows.
 import math { tau }
-import test_tabs { BrowserTab, css, open_blank_tab, role, wait }
+import test_tabs { BoundingBox, BrowserTab, css, open_blank_tab, role, wait }
 import ./physics/vector { Vec2 }
 
 pub const yard = css("canvas.yard")
@@ -36,12 +36,20 @@ pub fn tap_keys(tab: BrowserTab, every_so_often: Duration, times: Int) {
   }
 }
 
+fn only_text(tab: BrowserTab, selector: Str) -> Text {
+  [text] = tab.texts(css(selector)) else panic("there isn't just one {selector}")
+  text
+}
+
+pub fn best_on(tab: BrowserTab) -> Text { only_text(tab, ".best") }
+pub fn announcement(tab: BrowserTab) -> Text { only_text(tab, "[aria-live].announcement") }
+
 pub fn count_on(tab: BrowserTab) -> Int {
-  tab.texts(css(".count"))[0].to_int() else panic("the count isn't a number")
+  only_text(tab, ".count").to_int() else panic("the count isn't a number")
 }
 
 pub fn points_on(tab: BrowserTab) -> Int {
-  tab.texts(css(".points"))[0].cut(' ').0.to_int() else panic("the points aren't a number")
+  only_text(tab, ".points").cut(' ').0.to_int() else panic("the points aren't a number")
 }
 
 // Where the beat's mark is, from the middle of its ring.
@@ -60,4 +68,14 @@ pub fn tap_to_the_beat(tab: BrowserTab, until: fn() -> Bool) {
     is_low = not is_low
     tab.press(if is_low { "left" } else { "right" })
   }
+}
+
+// The boxes that overlap an earlier one.
+pub fn overlapping(boxes: [BoundingBox]) -> List<BoundingBox> {
+  var found = List<BoundingBox>()
+  for i, box in boxes {
+    if boxes[..i].any(other => other.overlaps(box)) { found.push(box) }
+  }
+
+  found
 }
