@@ -1,5 +1,5 @@
 import test_tabs { becomes_true, css, open_blank_tab, role, wait }
-import ./page_helpers { circle, count_on, open_page, overlapping, tap_keys, yard }
+import ./page_helpers { best_on, circle, count_on, open_page, overlapping, tap_keys, yard }
 
 with test_tabs
 
@@ -42,6 +42,16 @@ test "circling the mouse takes over from the demonstration, and brings the jumpe
   tab.click("Show me")
   tab.point_at(yard, 770.0, 300.0)
   expect tab.is_visible("Take the ropes")
+}
+
+test "a shortcut or a right click doesn't take over from the demonstration, and a click does" {
+  tab = open_page()
+  tab.press("ctrl+left")
+  tab.press("ctrl+right")
+  tab.right_click(yard)
+  expect best_on(tab) == "Demonstration"
+  tab.click(yard)
+  expect best_on(tab) == "Your best: 0"
 }
 
 test "each tap of an arrow key is a jump, once she's in" {

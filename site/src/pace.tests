@@ -1,7 +1,9 @@
 // The pace that the gauge shows, and what the ropes and the jumper make of it.
+import math { tau }
 import random
 import ./physics/shape { Shape }
 import ./physics/vector { Vec2 }
+import ./records { Records, showing_of }
 import ./rope_kind { RopeKind }
 import ./rules/pepper { Call }
 import ./session { Session, between, either_way }
@@ -94,6 +96,35 @@ test "a circle that's too small to turn the ropes reads zero, and not some pace 
   var session = Session { ..Session(:heavy), radii: Vec2 { x: 10.0, y: 10.0 } }
   session.circle(each(0.9, 1.35, 2.5), 6.0)
   expect session.needle() < 0.05
+}
+
+test "shaking straight up and down reads zero, and earns nothing" {
+  var session = Session(:heavy)
+  for frame in 0..session.frames_in(15.0) {
+    session.point_at(Vec2 { y: 70.0 * (tau * F64(frame) / 60.0).sin() })
+    session.frame()
+    expect showing_of(session.game) is some(showing) and not Records {}.is_beaten_by(showing)
+    if frame < session.frames_in(2.0) { continue }
+    expect session.game.yard.shape() == :wobble and session.needle().to_fixed(1) == "0.0"
+    expect session.game.effects.remark == :rounder and session.count() == 0
+  }
+}
+
+// This is a limit that README.md gives.
+test "taps that are over a second apart each start afresh, so they're faster than slow taps" {
+  var session = Session(:heavy)
+  session.tap(12, 0.95)
+  expect session.needle().to_fixed(1) == "0.5" and session.game.best_count == 0
+  session.wait(1.05)
+  session.tap(7, 1.05)
+  for _ in 0..5 {
+    session.wait_frames(31)
+    expect session.needle().to_fixed(1) is "0.8" | "0.9"
+    session.wait_frames(32)
+    session.controls.tapping.tap()
+  }
+
+  expect session.count() > 0
 }
 
 // Keeps to one pace, at which the ropes have to be in this shape from the third second on.

@@ -222,6 +222,15 @@ fn finger_turns(tab: BrowserTab, finger: Int) {
   }
 }
 
+// Circles a finger round (700, 300), at a turn a second.
+fn circle_finger(tab: BrowserTab, turns: Int, finger: Int = 1) {
+  for frame in 0..12 * turns {
+    angle = tau * F64(frame) / 12.0
+    tab.finger_move(yard, 700.0 + 70.0 * angle.cos(), 300.0 + 70.0 * angle.sin(), finger: finger)
+    wait(1s / 12)
+  }
+}
+
 fn is_at_rest(tab: BrowserTab) -> Bool { tab.texts(css(".tempo")) == ["0.0 turns a second"] }
 
 test "a second finger is ignored, and lifting it doesn't let go of the first" {
@@ -235,6 +244,21 @@ test "a second finger is ignored, and lifting it doesn't let go of the first" {
   tab.finger_up(finger: 2)
   finger_turns(tab, 1)
   expect not is_at_rest(tab)
+}
+
+// This is a limit that README.md gives.
+test "a second finger stays ignored after the first has lifted, until it's put down again" {
+  set_time_limit(300s)
+  tab = open_page()
+  tab.finger_down(yard, 300.0, 300.0)
+  tab.finger_down(yard, 770.0, 300.0, finger: 2)
+  tab.finger_up()
+  circle_finger(tab, 5, finger: 2)
+  expect tab.texts(css(".shape")) == ["Slack"] and is_at_rest(tab)
+  tab.finger_up(finger: 2)
+  tab.finger_down(yard, 770.0, 300.0, finger: 2)
+  circle_finger(tab, 10, finger: 2)
+  expect tab.texts(css(".shape")) == ["Smooth arch"] and count_on(tab) > 0
 }
 
 test "an interrupted touch lets the ropes fall, and the next touch picks them up" {
@@ -255,12 +279,7 @@ test "lifting a finger, or taking the mouse out of the yard, lets her out with h
   tab.click("Take the ropes")
   if each(true, false) {
     tab.finger_down(yard, 770.0, 300.0)
-    for frame in 0..12 * 8 {
-      angle = tau * F64(frame) / 12.0
-      tab.finger_move(yard, 700.0 + 70.0 * angle.cos(), 300.0 + 70.0 * angle.sin())
-      wait(1s / 12)
-    }
-
+    circle_finger(tab, 8)
     tab.finger_up()
   } else {
     circle(tab, 1.0, 8)

@@ -73,6 +73,37 @@ test "in a small window, the count, every call and the gauge can all be read" {
   }
 }
 
+type RhymePlace = in_titles_place | below_title | beside_title
+
+fn rhyme_place(tab: BrowserTab) -> RhymePlace {
+  (rhyme, title) = (tab.bounding_box(css(".rhyme")), tab.bounding_box(css("h1")))
+  if rhyme.overlaps(title) { return :in_titles_place }
+  if rhyme.y >= title.y + title.height { :below_title } else { :beside_title }
+}
+
+fn has_gauge_its_own_row(tab: BrowserTab) -> Bool {
+  gauge = tab.bounding_box(css(".gauge"))
+  tab.bounding_boxes(css(".bar button")).all(button => button.y >= gauge.y + gauge.height)
+}
+
+test "the rhyme and the gauge change places just at the borders between the layouts" {
+  set_time_limit(120s)
+  tab = open_still()
+  tap_keys(tab, 500ms, 12)
+  for (width, height, place, has_row) in [
+    (704, 440, RhymePlace.in_titles_place, true),
+    (704, 480, RhymePlace.in_titles_place, true),
+    (704, 481, RhymePlace.below_title, true),
+    (864, 600, RhymePlace.below_title, true),
+    (704, 439, RhymePlace.beside_title, false),
+    (705, 480, RhymePlace.beside_title, false),
+    (865, 600, RhymePlace.beside_title, false),
+  ] {
+    tab.resize(width, height)
+    expect rhyme_place(tab) == place and has_gauge_its_own_row(tab) == has_row
+  }
+}
+
 // These lie on each side of every size at which the styles change, and between them.
 fn windows_from_320_by_440() -> List<(Int, Int)> {
   widths = [320, 360, 384, 385, 440, 512, 513, 568, 656, 657, 704, 705, 780, 864, 865, 1088, 1089]
