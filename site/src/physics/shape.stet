@@ -31,6 +31,7 @@ pub type Shapes {
   strengths: [F64; 3] = [0.0; 3],
   speed: F64 = 0.0,
   twist_left: F64 = 0.0,
+  pub readonly seconds_twisted: F64 = 0.0,
   is_tangled: Bool = false,
 }
 
@@ -45,6 +46,7 @@ pub fn Shapes.measure(edit self, first: Rope, second: Rope, can_tangle: Bool, se
   speed = first.beads.sum(bead => bead.velocity.length()) / F64(first.beads.size)
   @speed += (speed - @speed) * attention * seconds
   @twist_left = if are_wound(first, second) { twist_lingers } else { @twist_left - seconds }
+  @seconds_twisted = if @is_twisted() { @seconds_twisted + seconds } else { 0.0 }
   @is_tangled = @is_twisted() and (@is_tangled or can_tangle)
 }
 

@@ -8,7 +8,7 @@ import ./rhythm { Rhythm }
 import ./rope { Rope, Slap, Swing }
 import ./shape { Shape, Shapes }
 import ../rules/skipping { Skipping }
-import ./stops { Stops }
+import ./tangles { Tangles }
 import ./vector { Vec2 }
 
 pub const tick_seconds = 1.0 / F64(ticks_per_second)
@@ -25,9 +25,6 @@ const trail = 0.35
 
 // Anything softer than this, in meters a second, is a rope lying down and not a slap.
 const softest_slap = 1.0
-
-// After this many seconds the turners shake out any twist.
-const longest_twist = 3.0
 
 pub type Yard {
   pub readonly hand: Hand = Hand(),
@@ -46,8 +43,7 @@ pub type Yard {
   loops: Loops = 1,
   rhythm: Rhythm = Rhythm(),
   shapes: Shapes = Shapes(),
-  stops: Stops = Stops(),
-  seconds_twisted: F64 = 0.0,
+  tangles: Tangles = Tangles(),
 }
   // The turners never swing for more than one loop while she's between them.
   claim if @skipping.jumper.doing.is_in_play() { @loops == 1 }
@@ -116,9 +112,8 @@ pub fn Yard.tick(edit self, aim: Vec2, is_stopped: Bool = false) -> List<Slap> {
   for _ in 0..steps_per_tick { slaps.extend(@step_ropes(goal)) }
 
   is_caught = @skipping.jumper.doing.is_caught()
-  can_tangle = @stops.tick(@hand, is_stopped, is_caught, @shapes, tick_seconds)
-  @shapes.measure(@first, @second, can_tangle, tick_seconds)
-  @seconds_twisted = if @shapes.is_twisted() { @seconds_twisted + tick_seconds } else { 0.0 }
+  @tangles.tick(@hand, is_stopped, is_caught, @shapes, tick_seconds)
+  @shapes.measure(@first, @second, @tangles.can_form(is_caught, @shapes), tick_seconds)
 
   half_depth = F64(moves.half_width) / 1000.0
   @skipping.tick(
@@ -158,15 +153,8 @@ fn Yard.step_ropes(edit self, aim: Vec2) -> List<Slap> {
     .filter(slap => slap.speed > softest_slap)
 }
 
-// Whether the ropes can slip free of each other. A twist that came by accident goes as soon as the
-// hand is circling.
-fn Yard.is_shaking_out(self) -> Bool {
-  is_accident = @shapes.is_twisted() and @shape() != :tangle and not @stops.has_earned_a_tangle()
-  @seconds_twisted >= longest_twist or (is_accident and @hand.is_circling())
-}
-
 fn Yard.collide(edit self) {
-  if not @is_shaking_out() { keep_ropes_apart(edit @first, edit @second) }
+  if not @tangles.are_shaken_out(@hand, @shapes) { keep_ropes_apart(edit @first, edit @second) }
   keep_short_of_waiting_places(edit @first)
   keep_short_of_waiting_places(edit @second)
 
