@@ -20,8 +20,8 @@ pub type Effects {
   pub readonly remark: Remark = :start_turning,
   pub readonly remark_age: F64 = 0.0,
 
-  // The hand's tempo, smoothed so that the gauge doesn't flicker.
-  pub readonly tempo: F64 = 0.0,
+  // Where the gauge's needle points. It eases toward the hand's `gauge_tempo`, so as not to flicker.
+  pub readonly needle: F64 = 0.0,
 }
 
 pub fn Effects.new() -> Effects { Effects {} }
@@ -32,7 +32,7 @@ pub fn Effects.tick(edit self, yard: Yard, slaps: [Slap], has_rhyme: Bool) {
   for slap in slaps { @dust.kick(slap, yard.material().weight) }
   @dust.tick(tick_seconds)
   @manner.follow(yard.skipping, tick_seconds, has_rhyme: has_rhyme)
-  @tempo += (yard.hand.tempo() - @tempo) * 6.0 * tick_seconds
+  @needle += (yard.hand.gauge_tempo() - @needle) * 6.0 * tick_seconds
   @keep_up_with(remark_on(yard))
 }
 
@@ -40,7 +40,7 @@ pub fn Effects.tick(edit self, yard: Yard, slaps: [Slap], has_rhyme: Bool) {
 pub fn Effects.change_ropes(edit self) {
   @first_trail.clear()
   @second_trail.clear()
-  @tempo = 0.0
+  @needle = 0.0
 }
 
 fn Effects.keep_up_with(edit self, latest: Remark) {

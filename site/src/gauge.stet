@@ -2,7 +2,7 @@
 // a demonstration of Rhyme it's also the slider that sets the pace.
 import ./play
 import ./rules/memory { slowest_turn, ticks_per_second }
-import ./rules/pepper { leeway }
+import ./rules/pepper { pace_tolerance }
 
 // The gauge runs from zero to this many tenths of a turn a second.
 const top_tenths = 38
@@ -18,7 +18,7 @@ pub view Gauge() {
   <div class="gauge">
     <p class="reading">
       <strong class="shape">{play.shape.label}</strong>
-      <span class="tempo">"{play.tempo.to_fixed(1)} turns a second"</span>
+      <span class="tempo">"{play.needle.to_fixed(1)} turns a second"</span>
     </p>
     <div class="track">
       <span class="zone slow" style.width="{@arch_from}%">"slow"</span>
@@ -28,13 +28,13 @@ pub view Gauge() {
       if play.call is some(call) {
         <span
           class="scoring"
-          style.left="{percent_at(F64(call.pace - leeway) / 100.0)}%"
-          style.width="{percent_at(F64(2 * leeway) / 100.0)}%"
+          style.left="{percent_at(F64(call.pace - pace_tolerance) / 100.0)}%"
+          style.width="{percent_at(F64(2 * pace_tolerance) / 100.0)}%"
         >
           <span>"scores"</span>
         </span>
       }
-      <span class="needle" style.left="{percent_at(play.tempo)}%"></span>
+      <span class="needle" style.left="{percent_at(play.needle)}%"></span>
       if play.is_demo and play.mode == :rhyme {
         // The arrow keys belong to the slider while it has the focus.
         <input

@@ -8,7 +8,7 @@ import ./rope_kind { RopeKind }
 import ./rules/pepper { Call }
 import ./session { Session, between, either_way }
 
-fn Session.needle(self) -> F64 { @game.effects.tempo }
+fn Session.needle(self) -> F64 { @game.effects.needle }
 
 // Keeps to one pace, which the needle has to be within 0.05 of from the third second on.
 fn Session.hold(edit self, tempo: F64, seconds: F64) {

@@ -109,7 +109,7 @@ test "a touch takes the points, the call and the beat straight back to Salt, and
 test "a demonstration follows the beat, whatever pace its dot was left at" {
   var game = Game(each(RopeKind.heavy, RopeKind.light), true, mode: :pepper), controls = Controls()
   for _ in 0..60 * 45 { _ = game.advance(edit controls, 3.8, 1.0 / 60.0) }
-  expect game.pepper.points > 60 and game.yard.hand.tempo().is_near(game.beat.tempo, 0.02)
+  expect game.pepper.points > 60 and game.yard.hand.gauge_tempo().is_near(game.beat.tempo, 0.02)
 }
 
 test "each pulse of the beat is heard, even with the hand at rest, and Rhyme has none" {

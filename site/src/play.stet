@@ -23,9 +23,9 @@ pub live rope_kind = @game.rope_kind
 pub live chosen_rope = @game.chosen_rope
 pub live mode = @game.mode
 pub live shape = @game.yard.shape()
-pub live tempo = @game.effects.tempo.round_to(2)
+pub live needle = @game.effects.needle.round_to(2)
 pub live remark = @game.effects.remark
-live is_idle = @tempo < 0.4 and not @game.yard.skipping.jumper.doing.is_in_play()
+live is_idle = @needle < 0.4 and not @game.yard.skipping.jumper.doing.is_in_play()
 pub live has_hint = @is_demo or @is_idle
 
 // There's only a call in Pepper.

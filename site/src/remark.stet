@@ -32,7 +32,7 @@ pub fn remark_on(yard: Yard) -> Remark {
 fn remark_while_waiting(yard: Yard) -> Remark {
   // The ropes swing on for a moment after a stop, but she won't go in, and has no advice on them.
   if yard.is_stopped and yard.shape() != :tangle { return :start_turning }
-  tempo = yard.hand.tempo()
+  tempo = yard.hand.gauge_tempo()
   is_slow = 0.25 < tempo < F64(ticks_per_second) / F64(slowest_turn)
   ropes = [
     yard.skipping.first.steady_turn(entry_slack),

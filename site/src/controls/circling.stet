@@ -1,11 +1,18 @@
 // Turning by pointer. The player can circle anywhere, and drift as they go, since the middle of
 // their circles is taken to be wherever the pointer has been lately.
 import math { tau }
-import ../physics/laps { drift }
+import ../physics/laps
 import ../physics/vector { Vec2 }
 
 // A circle of this many pixels' radius is a full swing of the arm.
 const full_radius = 36.0
+
+// How quickly the middle of the circles drifts toward the pointer, per second.
+const drift = 2.0
+
+// The laps' middle has to go home at the same rate, so that a pointer that came from far off leaves
+// no trace in the pace.
+expect drift == laps.homing
 
 // How quickly past turns are forgotten, per second.
 const forgetting = 0.45

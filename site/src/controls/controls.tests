@@ -27,7 +27,7 @@ fn circled(tempo: F64, radius: F64, drift: F64 = 0.0) -> Bench {
 test "circles of any comfortable size give their tempo, even if they drift" {
   tempo = each(0.8, -1.2, 3.0)
   bench = circled(tempo, each(50.0, 250.0), drift: each(0.0, 15.0))
-  expect bench.hand.tempo().is_near(tempo.abs(), 0.1)
+  expect bench.hand.gauge_tempo().is_near(tempo.abs(), 0.1)
   expect bench.hand.effort() > 0.9 and bench.controls.circling.has_gone_round()
 }
 
@@ -66,7 +66,7 @@ test "two taps make a turn, even if a second key goes down with each" {
     bench.pass(38)
   }
 
-  expect bench.hand.tempo().is_near(1.25, 0.02)
+  expect bench.hand.gauge_tempo().is_near(1.25, 0.02)
   bench.pass(200)
   expect bench.hand.effort() == 0.0
 }
@@ -75,9 +75,9 @@ test "the demonstration eases to its tempo, whatever the keys do" {
   var bench = Bench {}
   bench.controls.tapping.tap()
   bench.pass(100, demo: 3.0)
-  expect bench.hand.tempo() < 1.8
+  expect bench.hand.gauge_tempo() < 1.8
   bench.pass(400, demo: 3.0)
-  expect bench.hand.tempo().is_near(3.0, 0.05)
+  expect bench.hand.gauge_tempo().is_near(3.0, 0.05)
 }
 
 test "a pointer is at rest after 60 ms, even if it trembles, and until it moves" {

@@ -1,24 +1,40 @@
-// The player's turning hand, and the swing that its circles put into a rope.
+// The player's turning hand, and the pace that it's going at.
+//
+// The pace is measured in two ways. Feel answers a change at once, but is only true for a circle.
+// Laps is true for any shape, but takes a lap to answer. Each user has the mix that suits it:
+//
+// - The ropes' swing goes by `swing_spin`. It has to keep up with the hand, so it's by feel, and
+//   only an oval's is by laps.
+// - The gauge and her advice go by `gauge_tempo`. That has to be true, so it's by laps whenever
+//   there's one to trust. The gauge's needle eases toward it, in effects.stet.
+// - The number of loops goes by `loops_tempo`. That's the gauge's without the jitter that frames
+//   and taps put into each lap, which would make the loops flicker.
+//
+// A spin is in radians a second, counterclockwise. A tempo is in turns a second, either way.
 import math { tau }
+import ./feel { Feel }
 import ./laps { Laps }
 import ./vector { Vec2, ramp }
 
-// How quickly the hand gets to where it's aimed, and how quickly a new pace is felt, per second.
+// How quickly the hand gets to where it's aimed, per second.
 const quickness = 32.0
-const feel = 3.5
 
-// A hand that slows is felt sooner, before the ropes have had time to fall.
+// How quickly `speed` follows the hand, per second. A hand that slows has to be noticed before the
+// ropes have had time to fall.
 const speed_feel = 16.0
-
-// A hand with less spread than this is making circles that are too small to turn a rope.
-const least_spread = 0.1
 
 // A hand with more stretch than this is drawing an oval, which takes a lap or two to learn.
 const least_stretch = 0.12
 const learning = 0.3
 
-// How quickly the steady tempo follows the tempo, per second, and the greatest share of it
-// that it falls behind by.
+// A lap is trusted while the felt spin is between these shares of it. A steady circle feels like 1,
+// and an oval three times as long as it's wide like 0.6. Half of that is a hand that has slowed,
+// turned back or is only shaking, and twice a circle's is one that has left its last lap behind.
+const least_felt_share = 0.3
+const most_felt_share = 2.0
+
+// How quickly the loops' tempo follows the gauge's, per second, and the greatest share of it that
+// it falls behind by.
 const steadying = 2.0
 const furthest_behind = 0.09
 
@@ -28,14 +44,8 @@ pub type Hand {
 
   // A recent average of how fast it moves, whichever way, in reaches a second.
   pub readonly speed: F64 = 0.0,
-
-  // Its tempo, without the jitter that frames and taps put into each lap.
-  pub readonly steady_tempo: F64 = 0.0,
-
-  // Recent averages of how fast it goes round the middle of its reach, and how far out it is. Both
-  // are weighted by the square of the radius, so a hand near the middle hardly counts.
-  sweep: F64 = 0.0,
-  spread: F64 = 0.0,
+  pub readonly loops_tempo: F64 = 0.0,
+  feel: Feel = Feel(),
   laps: Laps = Laps(),
 
   // An average of its direction with the angle doubled, so that an oval's two ends add up. Its
@@ -47,41 +57,32 @@ pub fn Hand.new() -> Hand { Hand {} }
 
 pub fn Hand.follow(edit self, aim: Vec2, seconds: F64) {
   next = @offset + (aim.limited_to(1.0) - @offset) * (quickness * seconds)
-  radius_squared = @offset.length() * next.length()
-  spin = @offset.cross(next).atan2(@offset.dot(next).abs()) / seconds
-  @sweep += (spin * radius_squared - @sweep) * feel * seconds
-  @spread += (radius_squared - @spread) * feel * seconds
+  @feel.follow(@offset, next, seconds)
   @speed += ((next - @offset).length() / seconds - @speed) * speed_feel * seconds
   @offset = next
   @laps.follow(aim, seconds)
-  if @timed_spin() is not none {
+  if @trusted_lap() is not none {
     @stretch += (Vec2.at_angle(2.0 * @offset.angle()) - @stretch) * (learning * seconds)
   }
 
-  tempo = @tempo()
-  behind = (tempo - @steady_tempo).clamp(-furthest_behind * tempo, furthest_behind * tempo)
-  @steady_tempo = tempo - behind * (1.0 - steadying * seconds)
+  tempo = @gauge_tempo()
+  behind = (tempo - @loops_tempo).clamp(-furthest_behind * tempo, furthest_behind * tempo)
+  @loops_tempo = tempo - behind * (1.0 - steadying * seconds)
 }
-
-// This needs no whole lap, so it's quick to tell a start or a stop, but it's too slow for an oval.
-// Shaking to and fro goes round neither way, and gives zero.
-fn Hand.felt_spin(self) -> F64 { @sweep / max(@spread, least_spread) }
 
 // The last lap's spin, unless the hand now feels nothing like it.
-fn Hand.timed_spin(self) -> F64? {
-  timed = try @laps.spin()
-  if 0.3 < @felt_spin() / timed < 2.0 { timed } else { none }
+fn Hand.trusted_lap(self) -> F64? {
+  lap = try @laps.spin()
+  if least_felt_share < @feel.spin() / lap < most_felt_share { lap } else { none }
 }
 
-// Radians a second, counterclockwise. A circle goes by feel, which answers a change sooner.
-pub fn Hand.spin(self) -> F64 {
+pub fn Hand.swing_spin(self) -> F64 {
   is_oval = @stretch.length() > least_stretch
-  if is_oval and @timed_spin() is some(timed) { timed } else { @felt_spin() }
+  if is_oval and @trusted_lap() is some(lap) { lap } else { @feel.spin() }
 }
 
-// Turns a second, in either direction.
-pub fn Hand.tempo(self) -> F64 {
-  if @spread < least_spread { 0.0 } else { (@timed_spin() else @felt_spin()).abs() / tau }
+pub fn Hand.gauge_tempo(self) -> F64 {
+  if @feel.is_too_small() { 0.0 } else { (@trusted_lap() else @feel.spin()).abs() / tau }
 }
 
 // How far round it has gone in all, in turns counterclockwise.
@@ -92,5 +93,5 @@ pub fn Hand.is_circling(self) -> Bool { @laps.spin() is not none }
 
 // How much swing the hand is giving, from 0 to 1. Small or slow circles give little.
 pub fn Hand.effort(self) -> F64 {
-  ramp(@spin().abs() / tau, 0.25, 0.65) * ramp(@offset.length(), 0.1, 0.5)
+  ramp(@swing_spin().abs() / tau, 0.25, 0.65) * ramp(@offset.length(), 0.1, 0.5)
 }

@@ -2,8 +2,8 @@
 import math { tau }
 import ./vector { Vec2 }
 
-// An aim that's left alone drifts back to the middle of the hand's reach this quickly, per second.
-pub const drift = 2.0
+// How quickly the middle of the laps goes back to the middle of the hand's reach, per second.
+pub const homing = 2.0
 
 // How quickly the middle of the laps follows the aim, and how quickly the jump from one frame to
 // the next is smoothed over, per second.
@@ -38,8 +38,7 @@ pub type Laps {
 pub fn Laps.new() -> Laps { Laps {} }
 
 pub fn Laps.follow(edit self, aim: Vec2, seconds: F64) {
-  // The middle drifts as the aim does, so a pointer that came from far off leaves no trace.
-  @middle += ((aim - @middle) * following - @middle * drift) * seconds
+  @middle += ((aim - @middle) * following - @middle * homing) * seconds
   before = @outward
   @outward += (aim - @middle - @outward) * (smoothing * seconds)
   if @outward.length() < least_radius {

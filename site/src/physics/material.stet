@@ -43,12 +43,12 @@ pub const light_cord = Material {
 pub type Loops = Int where 1 <= it <= 3
 
 // Within this many turns a second of a pace at which it breaks, a rope keeps the loops that it has.
-const leeway = 0.035
+const loops_margin = 0.035
 
 // How many loops the turners' swing calls for at this tempo, if it has been calling for `current`.
 pub fn Material.loops_at(self, tempo: F64, current: Loops) -> Loops {
-  if tempo > @three_loops + (if current == 3 { -leeway } else { leeway }) { return 3 }
-  if tempo > @two_loops + (if current >= 2 { -leeway } else { leeway }) { return 2 }
+  if tempo > @three_loops + (if current == 3 { -loops_margin } else { loops_margin }) { return 3 }
+  if tempo > @two_loops + (if current >= 2 { -loops_margin } else { loops_margin }) { return 2 }
   1
 }
 

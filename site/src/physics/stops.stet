@@ -37,7 +37,10 @@ pub fn Stops.tick(edit self, hand: Hand, is_stopped: Bool, is_twisted: Bool, sec
 
 fn Stops.stop_at(edit self, turns: F64) {
   has_gone_round = (turns - @turns_at_last).abs() >= 1.0
-  if has_gone_round { @pattern = if @pattern == :no_stops { :one_stop } else { :bursts } }
+  if has_gone_round {
+    @pattern = if @pattern == :no_stops { :one_stop } else { :bursts }
+  }
+
   @turns_at_last = turns
 }
 

@@ -98,10 +98,10 @@ pub fn Yard.tick(edit self, aim: Vec2, is_stopped: Bool = false) -> List<Slap> {
   claim if is_stopped and @shape() == :tangle { old @shape() == :tangle }
 
   claim @is_jumper_hit == (keep_out_of_jumper returned true)
-  claim @is_hurried == (old @material().loops_at(old @hand.steady_tempo, old @loops) > 1)
+  claim @is_hurried == (old @material().loops_at(old @hand.loops_tempo, old @loops) > 1)
 
   // The turners nurse a hurried arch along until she's out of it, and only then does it break.
-  loops = @material().loops_at(@hand.steady_tempo, @loops)
+  loops = @material().loops_at(@hand.loops_tempo, @loops)
   @is_hurried = loops > 1
   if not @skipping.jumper.doing.is_in_play() { @loops = loops }
 
@@ -168,7 +168,7 @@ fn Yard.collide(edit self) {
 fn Yard.swing(self) -> Swing {
   // The turners let the ropes drop while the jumper is caught in them.
   if @skipping.jumper.doing is :tripped | :walking_off(_) { return Swing {} }
-  spin = @hand.spin()
+  spin = @hand.swing_spin()
   angle = @hand.offset.angle() - trail * spin.sign()
   Swing { angle, spin, loops: @loops, effort: @hand.effort() }
 }

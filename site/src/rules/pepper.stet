@@ -13,8 +13,8 @@ pub table Call | label: Str | from_points: Int | pace: Int | is_light_only: Bool
   red_hot      | "Red hot"  | 60               | 190       | true
 }
 
-// A jump scores if its turn was within this much of the call's pace.
-pub const leeway = 8
+// A jump scores if its turn was within this many hundredths of the call's pace.
+pub const pace_tolerance = 8
 
 pub fn Call.tempo(self) -> F64 { F64(@pace) / 100.0 }
 pub fn Call.pace_in_words(self) -> Text { "{@tempo().to_fixed(1)} turns a second" }
@@ -39,8 +39,8 @@ pub table Advice | word: Str {
 
 // What to do about a turn that took this many ticks, or none if it was at the called pace.
 fn Call.advice_on(self, turn: Int) -> Advice? {
-  if 100 * ticks_per_second < (@pace - leeway) * turn { return :faster }
-  if 100 * ticks_per_second > (@pace + leeway) * turn { return :slower }
+  if 100 * ticks_per_second < (@pace - pace_tolerance) * turn { return :faster }
+  if 100 * ticks_per_second > (@pace + pace_tolerance) * turn { return :slower }
   none
 }
 
