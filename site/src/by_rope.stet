@@ -9,6 +9,10 @@ pub fn ByRope.with_rope(self, kind: RopeKind) -> Int {
   if kind == :heavy { @heavy } else { @light }
 }
 
+pub spec fn ByRope.is_within(self, most: ByRope) -> Bool {
+  0 <= @heavy <= most.heavy and 0 <= @light <= most.light
+}
+
 pub fn ByRope.is_beaten_by(self, other: ByRope) -> Bool {
   claim result == any kind: RopeKind { other.with_rope(kind) > @with_rope(kind) }
 

@@ -58,7 +58,7 @@ test "light cord takes 50 points on to Chili, which the beat eases up to, and th
   expect session.call() == "Chili"
   session.follow_to(60)
   expect session.call() == "Red hot" and not session.cues.has(:trip)
-  expect session.game.point_shares.best == ByRope { heavy: 50, light: 10 }
+  expect session.game.history.point_shares.best == ByRope { heavy: 50, light: 10 }
 }
 
 test "heavy rope drops the beat to Pepper at once, and leaves an earlier call alone" {
@@ -165,7 +165,8 @@ test "when she's caught, the ropes change once she has walked back to her place"
 
   expect session.game.rope_kind == :light and session.game.yard.shape() == :slack
   expect session.count() == 0 and session.points() == 0 and session.call() == "Salt"
-  expect session.game.point_shares.best.heavy >= 15 and session.game.point_shares.best.light == 0
+  expect session.game.history.point_shares.best.heavy >= 15
+    and session.game.history.point_shares.best.light == 0
 }
 
 test "a slip on the button, and back, costs heavy rope's best nothing and earns light cord none" {
@@ -176,7 +177,7 @@ test "a slip on the button, and back, costs heavy rope's best nothing and earns 
   session.wait_frames(30)
   session.choose(:heavy)
   while session.count() < 20 { session.circle_a_frame(1.0) }
-  expect session.game.count_shares.best == ByRope { heavy: 20, light: 0 }
+  expect session.game.history.count_shares.best == ByRope { heavy: 20, light: 0 }
 }
 
 test "one change of ropes isn't a tangle when the turning starts again, however soon" {

@@ -20,7 +20,8 @@ pub type Effects {
   pub readonly remark: Remark = :start_turning,
   pub readonly remark_age: F64 = 0.0,
 
-  // Where the gauge's needle points. It eases toward the hand's `gauge_tempo`, so as not to flicker.
+  // Where the gauge's needle points. It eases toward the hand's `gauge_tempo`, so as not to
+  // flicker.
   pub readonly needle: F64 = 0.0,
 }
 

@@ -1,4 +1,5 @@
 import math { tau }
+import ./physics/shape { Shape }
 import ./physics/turning { scribble }
 import ./session { Session }
 
@@ -187,7 +188,7 @@ fn shapes_held(seconds: Int, path: fn(F64) -> Vec2) -> Set<Shape> {
   for frame in 0..60 * seconds {
     session.point_at(path(F64(frame) / 60.0) * 90.0)
     session.frame()
-    if session.game.held_shape() is some(shape) { held.add(shape) }
+    if session.game.history.held_shape() is some(shape) { held.add(shape) }
   }
 
   held
@@ -226,7 +227,7 @@ test "tapping in short bursts makes a tangle" {
     for frame in 0..beat * (3 + burst % 4) + first_pause + burst * 3 {
       if frame % beat == 0 and frame <= beat * (3 + burst % 4) { session.controls.tapping.tap() }
       session.frame()
-      if session.game.held_shape() is some(shape) { held.add(shape) }
+      if session.game.history.held_shape() is some(shape) { held.add(shape) }
     }
   }
 

@@ -23,7 +23,7 @@ test "an oval that's too fast for Salt reads too fast, and one at Salt reads rig
   var fast = Session { ..Session(:heavy, mode: :pepper), radii: Vec2 { x: 35.0, y: 20.0 } }
   var right = copy fast
   fast.hold(1.05, 20.0)
-  expect fast.count() > 20 and fast.game.best_points == 0
+  expect fast.count() > 20 and fast.game.history.best_points == 0
 
   right.hold(0.9, 5.0)
   while right.count() < 12 {
@@ -114,7 +114,7 @@ test "shaking straight up and down reads zero, and earns nothing" {
 test "taps that are over a second apart each start afresh, so they're faster than slow taps" {
   var session = Session(:heavy)
   session.tap(12, 0.95)
-  expect session.needle().to_fixed(1) == "0.5" and session.game.best_count == 0
+  expect session.needle().to_fixed(1) == "0.5" and session.game.history.best_count == 0
   session.wait(1.05)
   session.tap(7, 1.05)
   for _ in 0..5 {

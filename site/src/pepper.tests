@@ -17,7 +17,7 @@ test "a hand that keeps to Salt scores 12, and is told to go faster at each jump
     expect session.word() == if count <= 12 { "" } else { "Faster" }
   }
 
-  expect session.count() > 40 and session.game.best_points == 12
+  expect session.count() > 40 and session.game.history.best_points == 12
 }
 
 test "ten jumps near the called pace are ten points, and ten further from it are none" {
@@ -45,7 +45,7 @@ test "the ropes and the jumper do just the same in Rhyme, which has no points" {
     expect pepper.count() == rhyme.count()
   }
 
-  expect pepper.game.best_points == 12 and rhyme.game.best_points == 0
+  expect pepper.game.history.best_points == 12 and rhyme.game.history.best_points == 0
 }
 
 test "a hand that follows the beat takes her through every call without her leaving" {
@@ -103,7 +103,7 @@ test "a touch takes the points, the call and the beat straight back to Salt, and
   }
 
   expect session.count() == 0 and session.points() == 0 and session.call() == "Salt"
-  expect session.game.beat.tempo == 0.9 and session.game.best_points == highest >= 15
+  expect session.game.beat.tempo == 0.9 and session.game.history.best_points == highest >= 15
 }
 
 test "a demonstration follows the beat, whatever pace its dot was left at" {

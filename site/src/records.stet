@@ -2,6 +2,7 @@
 import json { Json }
 import ./by_rope { ByRope }
 import ./game { Game }
+import ./history { History }
 import ./physics/shape { Shape }
 import ./rhyme { rhyme_length }
 import ./rope_kind { RopeKind }
@@ -33,15 +34,15 @@ pub type Showing {
   pub readonly points_by_rope: ByRope = ByRope {},
 }
 
-spec fn has_earned(game: Game, feat: Feat) -> Bool {
+spec fn has_earned(history: History, feat: Feat) -> Bool {
   match feat {
-    :arch => game.has_held(:arch)
-    :double_loop => game.has_held(:double_loop)
-    :triple_loop => game.has_held(:triple_loop)
-    :tangle => game.has_held(:tangle)
-    :whole_rhyme => game.has_reached(24)
-    :hundred => game.has_reached(100)
-    :salt_to_pepper => game.best_points >= 48
+    :arch => history.has_held(:arch)
+    :double_loop => history.has_held(:double_loop)
+    :triple_loop => history.has_held(:triple_loop)
+    :tangle => history.has_held(:tangle)
+    :whole_rhyme => history.has_reached(24)
+    :hundred => history.has_reached(100)
+    :salt_to_pepper => history.best_points >= 48
   }
 }
 
@@ -49,20 +50,20 @@ spec fn has_earned(game: Game, feat: Feat) -> Bool {
 pub fn showing_of(game: Game) -> Showing? {
   claim (result is none) == game.is_demo
   claim if result is some(showing) {
-    showing.best == game.best_count
-      and showing.points == game.best_points
-      and showing.best_by_rope == game.count_shares.best
-      and showing.points_by_rope == game.point_shares.best
-      and every feat: Feat { showing.achieves(feat) == has_earned(game, feat) }
+    showing.best == game.history.best_count
+      and showing.points == game.history.best_points
+      and showing.best_by_rope == game.history.count_shares.best
+      and showing.points_by_rope == game.history.point_shares.best
+      and every feat: Feat { showing.achieves(feat) == has_earned(game.history, feat) }
   }
 
   if game.is_demo { return none }
   Showing {
-    best: game.best_count,
-    shape: game.held_shape(),
-    points: game.best_points,
-    best_by_rope: game.count_shares.best,
-    points_by_rope: game.point_shares.best,
+    best: game.history.best_count,
+    shape: game.history.held_shape(),
+    points: game.history.best_points,
+    best_by_rope: game.history.count_shares.best,
+    points_by_rope: game.history.point_shares.best,
   }
 }
 

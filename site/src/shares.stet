@@ -21,23 +21,8 @@ pub spec fn is_shared_out(
   }
 }
 
-pub type Shares {
-  pub readonly now: ByRope = ByRope {},
-  pub readonly best: ByRope = ByRope {},
-
-  // The shares at the start and after each step, which only the proofs look at.
-  pub readonly past: ProofOnly<List<ByRope>> = proof_only([ByRope {}]),
-}
-  claim @past.size > 0 and @past[0] == ByRope {} and @past[@past.size - 1] == @now
-  claim @now.heavy + @now.light <= Size.largest()
-
-  // A rope's best is the most that its own share has been.
-  claim every shares in @past {
-    0 <= shares.heavy <= @best.heavy and 0 <= shares.light <= @best.light
-  }
-  claim 0 <= @now.heavy <= @best.heavy and 0 <= @now.light <= @best.light
-  claim any shares in @past { shares.heavy == @best.heavy }
-  claim any shares in @past { shares.light == @best.light }
+pub type Shares { pub readonly now: ByRope = ByRope {}, pub readonly best: ByRope = ByRope {} }
+  claim @now.is_within(@best) and @now.heavy + @now.light <= Size.largest()
 
 pub fn Shares.new() -> Shares { Shares {} }
 
@@ -47,7 +32,6 @@ pub fn Shares.total(self) -> Int { @now.heavy + @now.light }
 pub fn Shares.follow(edit self, total: Size, in_hand: RopeKind) {
   proved require total == 0 or total >= @total()
   claim @total() == total and is_shared_out(@now, old @now, total, total - old @total(), in_hand)
-  claim @past == old @past + [@now]
   claim @best.heavy == max(old @best.heavy, @now.heavy)
   claim @best.light == max(old @best.light, @now.light)
 
@@ -58,5 +42,4 @@ pub fn Shares.follow(edit self, total: Size, in_hand: RopeKind) {
   }
 
   @best.raise_to(@now)
-  @past = proof_only(@past + [@now])
 }

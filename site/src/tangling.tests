@@ -80,7 +80,7 @@ test "a twist that comes of such a start is shaken out, so there's an arch withi
 fn Session.earns_a_tangle(edit self, tempo: F64, seconds: F64) -> Bool {
   for _ in 0..@frames_in(seconds) {
     @circle_a_frame(tempo)
-    if @game.held_shape() == :tangle { return true }
+    if @game.history.held_shape() == :tangle { return true }
   }
 
   false

@@ -53,7 +53,8 @@ pub type Memory {
   pub readonly ticks_since_beat: Int = ticks_remembered,
   pub readonly came_from: Side = :far,
 
-  // Where the rope was at every tick since the game began, which only the proofs look at.
+  // Where the rope was at every tick since the game began or the ropes were changed, which only the
+  // proofs look at.
   pub readonly seen: ProofOnly<List<Outline>> = proof_only([]),
 }
   // She remembers what the rope really did, in order: its last 410 places and its last three turns.

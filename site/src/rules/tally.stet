@@ -11,8 +11,8 @@ spec fn came_under_from(seen: [Sighting], side: Side) -> Bool {
   }
 }
 
-// Follows one rope on its way under the jumper. `seen` is all that the rope has done, which only
-// the proofs look at.
+// Follows one rope on its way under the jumper. `seen` is all that the rope has done since it
+// came into play, which only the proofs look at.
 pub type Crossing {
   stage: Stage = :elsewhere,
   pub readonly seen: ProofOnly<List<Sighting>> = proof_only([]),
@@ -67,7 +67,7 @@ pub type Tally {
   pub readonly second: Crossing = Crossing {},
   count_at_takeoff: ProofOnly<Int> = proof_only(0),
 }
-  // However the ropes thrash about while she's in the air, one jump never earns two points.
+  // However the ropes thrash about while she's in the air, one jump is never counted twice.
   claim 0 <= @count <= @count_at_takeoff + (if @is_jump_spent { 1 } else { 0 })
   claim @count_at_takeoff >= 0
 
@@ -92,11 +92,11 @@ pub spec fn Tally.sees_a_pass(self, glance: Glance) -> Bool {
 }
 
 pub fn Tally.observe(edit self, glance: Glance) {
-  spec earns_a_point = (old self).sees_a_pass(glance) and not old @is_jump_spent
+  spec is_jump_counted = (old self).sees_a_pass(glance) and not old @is_jump_spent
   claim @count
-    == if glance.has_touch() { 0 } else if earns_a_point { old @count + 1 } else { old @count }
+    == if glance.has_touch() { 0 } else if is_jump_counted { old @count + 1 } else { old @count }
   claim @is_jump_spent
-    == (glance.is_airborne and (old @is_jump_spent or earns_a_point or glance.has_touch()))
+    == (glance.is_airborne and (old @is_jump_spent or is_jump_counted or glance.has_touch()))
   claim if @count > old @count {
     @has_jumped_first == (old @first).is_completed_by(glance.first)
   }
