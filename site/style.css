@@ -226,25 +226,24 @@ h1 span {
   color: #2d1c00;
 }
 
-/* Where the bar is one row with little to spare, one choice goes above the other. */
-@media (min-width: 54.01rem) and (max-width: 68rem), (max-height: 30rem) and (max-width: 68rem) {
-  .choices {
-    flex-direction: column;
-    gap: 0.2rem;
-    margin-block: -0.15rem -0.85rem;
-  }
+/* The layouts. A window gets just one of these four, where a rem is usually 16 pixels:
 
-  .choices .segmented { padding: 2px }
+                          up to 44rem wide   up to 54rem   wider
+     over 30rem high      upright            upright       roomy
+     27.5 to 30rem high   small              sideways      sideways
+     under 27.5rem high   sideways           sideways      sideways
 
-  .choices .segmented button {
-    flex: 1;
-    min-height: 1.9rem;
-    padding-block: 0;
-  }
-}
+                The rhyme is            The gauge is
+     roomy      beside the title        beside the buttons
+     upright    below the title         in a row of its own
+     sideways   beside the title        beside the buttons
+     small      in the title's place    in a row of its own
 
-/* On a narrow screen the rhyme goes below the title, and the controls go in rows. */
-@media (max-width: 54rem) and (min-height: 30.01rem) {
+   Roomy is what's above. The other three come next, then what they share in the bar, and last the
+   places for Pepper's call and the toasts. No query overrides another, so their order is free. */
+
+/* Upright. */
+@media (height > 30rem) and (width <= 54rem) {
   h1 { left: 1rem }
   .score { right: 1rem }
 
@@ -255,24 +254,20 @@ h1 span {
 
   .hint { font-size: 0.875rem }
 
+  /* On a phone, the hint's lines wrap. */
+  @media (width <= 32rem) {
+    .hint-room { height: 6.25rem }
+  }
+
   .bar {
-    flex-wrap: wrap;
     gap: 1rem 0.5rem;
     padding: 0.6rem 1rem 0.8rem;
   }
 
-  .bar > .gauge {
-    order: -1;
-    flex-basis: 100%;
-    max-width: none;
-  }
-
-  .choices,
-  .bar .segmented,
-  .bar .segmented button,
-  .actions { flex: 1 1 auto }
+  .bar .segmented { flex: 1 1 auto }
 
   .bar .segmented button {
+    flex: 1 1 auto;
     padding-inline: 0.3rem;
     font-size: min(0.875rem, 3.7vw);
   }
@@ -280,35 +275,8 @@ h1 span {
   .demo { flex: 1 }
 }
 
-/* On a wide screen a toast tucks in under the count, between the call and the partner's head. */
-@media (min-width: 54.01rem) {
-  .toasts { --toasts-inset: calc(2rem + clamp(2.5rem, 5vw, 4rem)) 1rem auto auto }
-
-  .toast {
-    width: fit-content;
-    margin-left: auto;
-    padding-inline: 0.75rem;
-  }
-}
-
-/* These make room for Pepper's call, where caller.css puts it. */
-@media (max-width: 44rem) and (min-height: 46.01rem) {
-  .playing-pepper .toasts { --toasts-inset: 11rem 1rem auto auto }
-}
-
-@media (max-width: 44rem) and (min-height: 30.01rem) and (max-height: 46rem),
-  (max-width: 32rem) and (max-height: 46rem) {
-  .playing-pepper h1 { opacity: 0 }
-  .playing-pepper .count { font-size: 1.7rem }
-}
-
-/* On an upright phone, the hint's lines wrap. */
-@media (max-width: 32rem) {
-  .hint-room { height: 6.25rem }
-}
-
-/* A phone on its side has no height to spare, so everything keeps to the edges. */
-@media (max-height: 30rem) {
+/* Sideways and small have no height to spare, so everything keeps to the edges. */
+@media (height <= 30rem) {
   h1 {
     top: 0.4rem;
     left: 0.75rem;
@@ -342,8 +310,8 @@ h1 span {
   .hint .keys { display: none }
 
   .bar {
-    gap: 0.6rem;
-    padding: 0.25rem 0.6rem 1rem;
+    padding-top: 0.25rem;
+    padding-inline: 0.6rem;
     font-size: 0.75rem;
   }
 
@@ -354,13 +322,78 @@ h1 span {
 
   .choices .segmented button { min-height: 1.6rem }
   .demo { min-width: 7.6rem }
+
+  /* Sideways. */
+  @media (height < 27.5rem), (width > 44rem) {
+    .bar {
+      gap: 0.6rem;
+      padding-bottom: 1rem;
+    }
+  }
+
+  /* Small. The rhyme goes on two lines if it has to. */
+  @media (height >= 27.5rem) and (width <= 44rem) {
+    .overlay:has(.rhyme) h1 { opacity: 0 }
+    .toasts { --toasts-inset: 5.2rem 1rem auto auto }
+
+    .rhyme {
+      left: 0.4rem;
+      max-width: calc(100vw - 8.75rem);
+      padding-inline: 0.6rem;
+      border-radius: 0.9rem;
+      font-size: min(1.1rem, 4.6vw);
+      white-space: normal;
+      transform: none;
+    }
+
+    .rhyme span {
+      display: inline-block;
+      white-space: pre;
+    }
+
+    .bar { gap: 1.3rem 0.4rem }
+    .bar > .gauge { font-size: 0.85rem }
+  }
 }
 
-/* On a small one the buttons go in two rows, which leaves the gauge room for its readings. */
-@media (max-height: 30rem) and (max-width: 41rem) {
+/* In upright and small, the gauge has a row of its own, and the buttons go below it. */
+@media (height > 30rem) and (width <= 54rem), (27.5rem <= height <= 30rem) and (width <= 44rem) {
+  .bar { flex-wrap: wrap }
+
+  .bar > .gauge {
+    order: -1;
+    flex-basis: 100%;
+    max-width: none;
+  }
+
+  .choices,
+  .actions { flex: 1 1 auto }
+}
+
+/* In all but upright, one choice goes above the other if the bar has little to spare. */
+@media (54rem < width <= 68rem), (height <= 30rem) and (width <= 54rem) {
+  .choices {
+    flex-direction: column;
+    gap: 0.2rem;
+    margin-block: -0.15rem -0.85rem;
+  }
+
+  .choices .segmented { padding: 2px }
+
+  .choices .segmented button {
+    flex: 1;
+    padding-block: 0;
+  }
+
+  @media (height > 30rem) {
+    .choices .segmented button { min-height: 1.9rem }
+  }
+}
+
+/* In sideways and small, the other buttons go in two rows too if it has even less. */
+@media (height <= 30rem) and (width <= 41rem) {
   .actions {
     display: grid;
-    flex: none;
     grid-template-columns: 1fr auto;
     gap: 0.2rem;
     margin-block: -0.15rem -0.85rem;
@@ -370,43 +403,72 @@ h1 span {
   .demo { grid-column: span 2 }
 }
 
-/* A window that's short and narrow can spare a row for the gauge, and the rhyme takes the title's
-   place, on two lines if it has to. */
-@media (min-height: 27.5rem) and (max-height: 30rem) and (max-width: 44rem) {
-  .overlay:has(.rhyme) h1 { opacity: 0 }
-  .toasts { --toasts-inset: 5.2rem 1rem auto auto }
+/* Pepper's call is wider than the rhyme, so it has borders of its own:
 
-  .rhyme {
+                          up to 32rem wide   up to 44rem       wider
+     over 46rem high      below              below             between
+     30 to 46rem high     title's place      title's place     between
+     up to 30rem high     title's place      between, low      between, low
+
+   Between the title and the count is where caller.css has it. */
+
+/* Between, low. */
+@media (height <= 30rem) and (width > 32rem) {
+  .overlay .caller {
+    top: 0.2rem;
+    padding-block: 0.1em;
+    font-size: min(0.75rem, 3.2vh);
+  }
+}
+
+/* Below the title and the count, with any toast below that. */
+@media (height > 46rem) and (width <= 44rem) {
+  .overlay .caller {
+    top: 5rem;
+    font-size: min(1rem, 4.4vw);
+  }
+
+  .playing-pepper .toasts { --toasts-inset: 11rem 1rem auto auto }
+}
+
+/* In the title's place, since below it would cover the children. */
+@media (30rem < height <= 46rem) and (width <= 44rem), (height <= 30rem) and (width <= 32rem) {
+  .playing-pepper h1 { opacity: 0 }
+  .playing-pepper .count { font-size: 1.7rem }
+
+  .overlay .caller {
+    top: 0.4rem;
     left: 0.4rem;
-    max-width: calc(100vw - 8.75rem);
-    padding-inline: 0.6rem;
-    border-radius: 0.9rem;
-    font-size: min(1.1rem, 4.6vw);
-    white-space: normal;
+    font-size: min(0.8rem, (100vw - 8.5rem) / var(--ems-wide));
     transform: none;
   }
 
-  .rhyme span {
-    display: inline-block;
-    white-space: pre;
-  }
+  /* On the narrowest screens the beat and the call give up some room to keep the points legible. */
+  @media (width <= 24rem) {
+    .overlay .caller {
+      --ems-wide: 16.5;
+      column-gap: 0.4em;
+      padding-right: 0.6em;
+    }
 
-  .bar {
-    flex-wrap: wrap;
-    gap: 1.3rem 0.4rem;
-    padding-bottom: 1.15rem;
+    .caller .beat { width: 3.2em }
+    .caller .call { font-size: 1.6em }
+    .caller .points { font-size: 1.05em }
   }
-
-  .bar > .gauge {
-    order: -1;
-    flex-basis: 100%;
-    max-width: none;
-    font-size: 0.85rem;
-  }
-
-  .choices,
-  .actions { flex: 1 1 auto }
 }
+
+/* In a wide window a toast tucks in under the count, between the call and the partner's head. */
+@media (width > 54rem) {
+  .toasts { --toasts-inset: calc(2rem + clamp(2.5rem, 5vw, 4rem)) 1rem auto auto }
+
+  .toast {
+    width: fit-content;
+    margin-left: auto;
+    padding-inline: 0.75rem;
+  }
+}
+
+/* These go by the device and the player's wishes, in any layout. */
 
 @media (hover: none) {
   .hint .keys { display: none }

@@ -1,12 +1,14 @@
-/* Its width is fixed, so that the beat keeps still as the words change. */
+/* Its width is fixed, so that the beat keeps still as the words change. The layouts in style.css
+   move it in a smaller window. */
 .caller {
+  --ems-wide: 20;
   position: absolute;
   top: 0.6rem;
   left: 50%;
   display: grid;
   grid-template-columns: auto 1fr;
   column-gap: 0.7em;
-  width: 20em;
+  width: calc(var(--ems-wide) * 1em);
   padding: 0.35em 1em 0.35em 0.35em;
   border: 2px solid transparent;
   border-radius: 3em 1em 1em 3em;
@@ -72,47 +74,6 @@ p {
 
 @keyframes pop {
   from { transform: scale(1.25) }
-}
-
-/* There's no room between the title and the count, so it goes below them. */
-@media (max-width: 44rem) and (min-height: 30.01rem) {
-  .caller {
-    top: 5rem;
-    font-size: min(1rem, 4.4vw);
-  }
-}
-
-/* Nor is there room above the children, so it takes the title's place. */
-@media (max-width: 44rem) and (min-height: 30.01rem) and (max-height: 46rem),
-  (max-width: 32rem) and (max-height: 46rem) {
-  .caller {
-    top: 0.4rem;
-    left: 0.4rem;
-    font-size: min(0.8rem, (100vw - 8.5rem) / 20);
-    transform: none;
-  }
-}
-
-/* On the narrowest screens the beat and the call give up some room, so that the points stay legible. */
-@media (max-width: 24rem) and (max-height: 46rem) {
-  .caller {
-    column-gap: 0.4em;
-    width: 16.5em;
-    padding-right: 0.6em;
-    font-size: min(0.8rem, (100vw - 8.5rem) / 16.5);
-  }
-
-  .beat { width: 3.2em }
-  .call { font-size: 1.6em }
-  .points { font-size: 1.05em }
-}
-
-@media (max-height: 30rem) and (min-width: 32.01rem) {
-  .caller {
-    top: 0.2rem;
-    padding-block: 0.1em;
-    font-size: min(0.75rem, 3.2vh);
-  }
 }
 
 @media (prefers-reduced-motion: reduce) {
