@@ -141,6 +141,8 @@ pub fn Game.choose_rope(edit self, edit controls: Controls, kind: RopeKind) {
 
 fn Game.change_ropes_if_due(edit self) {
   claim @rope_kind == if old @is_waiting() { old @chosen_rope } else { old @rope_kind }
+  claim @history.count_shares.best == old @history.count_shares.best
+  claim @history.point_shares.best == old @history.point_shares.best
 
   if @chosen_rope == @rope_kind or not @is_waiting() { return }
   @rope_kind = @chosen_rope

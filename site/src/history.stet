@@ -99,6 +99,10 @@ pub spec fn History.ends_with(self, yard: Yard, rope_kind: RopeKind, points: Int
 pub fn History.add_step(edit self, yard: Yard, rope_kind: RopeKind, points: Size) {
   proved require yard.skipping.tally.count == 0 or yard.skipping.tally.count >= @latest().count()
   proved require points == 0 or points >= @latest().points
+  claim @steps.size == old @steps.size + 1 and @ends_with(yard, rope_kind, points)
+  claim identical(@steps[..old @steps.size], old @steps[..])
+  claim if yard.skipping.tally.count == old @latest().count() { @count_shares == old @count_shares }
+  claim if points == old @latest().points { @point_shares == old @point_shares }
 
   count = yard.skipping.tally.count
   @best_count = max(@best_count, count)
